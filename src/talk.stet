@@ -1,0 +1,82 @@
+// Handles one connection. A request gets its `OK` only once what it changed is on disk.
+import error
+import net
+import server/auth_throttle
+import server/config
+import server/listener
+import server/rules
+import ./protocol
+import ./refusal { Refusal }
+import ./state { database }
+
+const max_hello_size = 512
+const max_line_size = 8_192
+
+pub const options: listener.Options = listener.Options {
+  shutdown_timeout: 4s,
+  files_per_connection: 0,
+}
+
+pub fn handle_connection(edit connection: listener.Connection, tokens: config.Tokens) {
+  name = sign_in(edit connection, tokens) else return
+
+  // One letter can take minutes, so silence never ends a call, even in the middle of a line. TCP
+  // keepalive still drops a link that's dead.
+  connection.idle_timeout = forever
+  connection.read_timeout = forever
+
+  connection.send("WELCOME {database.state().preferences_of(name).mode.name} {name}\n")
+  loop {
+    connection.mark_idle()
+    line = connection.read_line(max_line_size)
+    reply = respond(name, line) catch e {
+      match e {
+        Refusal(reason) => "ERR {reason.name}"
+        // The change may have been saved or not, so the requests that follow it mustn't run.
+        error.Error(failure) => {
+          Log.line("can't save a change: {failure}")
+          return connection.send("BYE down\n")
+        }
+      }
+    }
+
+    connection.send("{reply}\n")
+  }
+}
+
+// Returns the caller's name, or tells them why they can't come in.
+fn sign_in(edit connection: listener.Connection, tokens: config.Tokens) -> Text? {
+  connection.mark_idle()
+  line = connection.read_line(max_hello_size)
+  token = protocol.parse_hello(line) else {
+    connection.send("BYE say_hello\n")
+    return none
+  }
+
+  match auth_throttle.verify_token_text(connection.socket, token, tokens) {
+    :valid(name) => return name
+    :invalid => connection.send("BYE bad_token\n")
+    :try_later => connection.send("BYE try_later\n")
+  }
+
+  none
+}
+
+fn respond(name: Str, line: [u8]) -> Text {
+  match protocol.parse(line) {
+    :set_mode(mode) => database.change(rules.no_caller(), (state, _) => state.set_mode(name, mode))
+  }
+
+  "OK"
+}
+
+// The listener calls this whenever a connection ends, unless handle_connection returned normally.
+pub fn send_goodbye(socket: net.Conn, reason: listener.EndReason) {
+  match reason {
+    :full => _ = Net.write(socket, "BYE full\n")
+    :draining => _ = Net.write(socket, "BYE stopping\n")
+    :too_long => _ = Net.write(socket, "BYE too_long\n")
+    :idle => _ = Net.write(socket, "BYE say_hello\n")  // Only a stranger is ever timed out.
+    :stopped(_) | :closed | :aborted => {}
+  }
+}
