@@ -1,0 +1,88 @@
+// Finds where the units of a mode end: characters, words or sentences.
+//
+// Whether a unit ends somewhere depends only on the text before that place, so a word or a sentence
+// can be delivered as soon as it's typed, with no wait for the next one.
+import unicode
+import ./preferences { Mode }
+
+// Chinese and Japanese put no space after their punctuation.
+const unspaced_stops = "。！？"
+const unspaced_pauses = "，、；："
+
+const stops = ".!?…‼؟۔।॥።։"
+const closing_marks = "\"')]”’»」』）"
+
+// These end in a full stop, but seldom end a sentence.
+const short_forms: List<Text> = ["mr.", "mrs.", "ms.", "dr.", "prof.", "st.", "vs.", "e.g.", "i.e."]
+
+// Whether `c` finishes the word before it.
+pub fn ends_word(c: Char) -> Bool {
+  c.is_space() or is_among(c, unspaced_stops) or is_among(c, unspaced_pauses)
+}
+
+pub fn is_among(c: Char, set: Str) -> Bool { set.chars.any(member => member == c) }
+
+// Returns what follows the last character that ends a word.
+pub fn last_word(text: Str) -> Str { unicode.split_suffix_where(text, c => not ends_word(c)).1 }
+
+// Returns the end of the first unit that ends after byte `from`, or none if it's still unfinished.
+pub fn next_end(text: Str, from: Size, mode: Mode) -> Size? {
+  claim if result is some(end) { from < end <= text.size and text.is_boundary(end) }
+
+  for end in from + 1..=text.size {
+    if text.is_boundary(end) and is_end(text, end, mode) { return end }
+  }
+
+  none
+}
+
+// Returns the start of the unit that byte `at` is in.
+pub fn start_of(text: Str, at: Size, mode: Mode) -> Size {
+  claim result <= at and text.is_boundary(result)
+
+  for start in reverse 1..at + 1 {
+    if text.is_boundary(start) and is_end(text, start, mode) { return start }
+  }
+
+  0
+}
+
+// A character is what a person sees as one, such as a letter with its accents, or a flag.
+pub fn is_between_characters(text: Str, at: Size) -> Bool { unicode.grapheme_start(text, at) == at }
+
+fn is_end(text: Str, at: Size, mode: Mode) -> Bool {
+  require text.is_boundary(at)
+
+  is_finished = match mode {
+    :keys => true
+    :words => finishes_word(text[..at])
+    :sentences => finishes_sentence(text[..at])
+  }
+
+  is_finished and is_between_characters(text, at)
+}
+
+// Of several spaces, only the first finishes a word, so that no word is just a space.
+fn finishes_word(text: Str) -> Bool {
+  (before, last) = split_last(text) else return false
+  if not last.is_space() { return ends_word(last) }
+  split_last(before) is some((_, previous)) and not ends_word(previous)
+}
+
+fn finishes_sentence(text: Str) -> Bool {
+  (before, last) = split_last(text) else return false
+  if not last.is_space() { return is_among(last, unspaced_stops) }
+
+  word = unicode.trim_where(last_word(before), c => c == '(' or is_among(c, closing_marks))
+  (_, mark) = split_last(word) else return false
+  is_among(mark, stops) and not short_forms.has(word.lower_ascii())
+}
+
+// Returns all but the last code point, and that one.
+fn split_last(text: Str) -> (Str, Char)? {
+  for at in reverse 0..text.size {
+    if text.is_boundary(at) { return (text[..at], (try text.decode_char(at)).0) }
+  }
+
+  none
+}

@@ -1,0 +1,33 @@
+// Returns the finished units of `text`, each followed by a bar.
+fn marked(text: Str, mode: Mode) -> Text {
+  var output = "", from: Size = 0
+  while next_end(text, from, mode) is some(end) {
+    output.add("{text[from..end]}|")
+    from = end
+  }
+
+  output
+}
+
+test marked {
+  "", :keys                                 => ""
+  "he\u{301} 🇳🇿🇦🇺👩‍🦽", :keys                 => "h|e\u{301}| |🇳🇿|🇦🇺|👩‍🦽|"
+  "don't go, it's 3.5 k", :words            => "don't |go, |it's |3.5 |"
+  "  a   b ", :words                        => "  a |  b |"
+  "a \u{301}b ", :words                     => "a \u{301}b |"
+  "你好，我很好。 谢", :words               => "你好，|我很好。|"
+  "Hi. Are you there? Good", :sentences     => "Hi. |Are you there? |"
+  "Take 2.5 mg.", :sentences                => ""
+  "See Dr. Lee (e.g. today). O", :sentences => "See Dr. Lee (e.g. today). |"
+  "He said \"no!\" then.  Ok. ", :sentences => "He said \"no!\" |then. | Ok. |"
+  "你好，我很好。谢", :sentences            => "你好，我很好。|"
+  "मैं ठीक हूँ। आप", :sentences                 => "मैं ठीक हूँ। |"
+}
+
+test start_of {
+  "I want tea", 9, :words     => 7
+  "I want tea", 7, :words     => 7
+  "I want tea", 6, :words     => 2
+  "Hi. I want", 9, :sentences => 4
+  "ae\u{301}", 2, :keys       => 1
+}
