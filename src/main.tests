@@ -21,6 +21,12 @@ fn receive(connection: Str) -> List<Text> { exchange(connection, "") }
 
 fn sign_in(connection: Str, name: Str) -> List<Text> { send(connection, "HELLO {token(name)}") }
 
+// Connects a caller, on a connection of the same name, and opens their call.
+fn join(name: Str, partner: Str) -> List<Text> {
+  _ = sign_in(name, name)
+  send(name, "CALL {partner}")
+}
+
 // ## Signing in
 
 test "a stranger is sent away, and their later lines aren't run" {
@@ -62,5 +68,53 @@ test "a shutdown says goodbye, and doesn't wait for a quiet caller" {
     expect since.exit_codes() == [0]
     expect receive("ann") == ["BYE stopping"]
     expect checkpoint().at - since.at < 3000
+  })
+}
+
+// ## Drafts
+
+test "a draft needs a call to someone else who has a token" {
+  with_server(() => {
+    _ = sign_in("ann", "ann")
+    expect send("ann", "TYPE hi\nCALL zed\nCALL ann")
+      == ["ERR no_call", "ERR no_such_caller", "ERR no_such_caller"]
+  })
+}
+
+test "each edit is echoed, and each side of each call has its own draft" {
+  with_server(() => {
+    _ = join("ann", "bo")
+    _ = join("bo", "ann")
+    expect send("ann", "TYPE hi\nTYPE  \nTYPE thex\nBACK")
+      == ["OK", "DRAFT hi", "OK", "DRAFT hi ", "OK", "DRAFT hi thex", "OK", "DRAFT hi the"]
+
+    _ = receive("bo")
+    expect send("bo", "BACK 9\nBACKWORD\nCLEAR") == ["OK", "OK", "OK"]
+    expect send("ann", "CALL cy").has("DRAFT ")
+    expect send("ann", "CALL bo").has("DRAFT hi the")
+  })
+}
+
+test "control characters and broken characters are refused" {
+  with_server(() => {
+    _ = join("ann", "bo")
+    for text in ["", "a\u{8}", "a\tb", "a\rEND 1", "\u{1b}[2J", "\u{85}", "\u{2028}", "\u{202e}"] {
+      expect send("ann", "TYPE {text}") == ["ERR bad_argument"]
+    }
+
+    expect exchange("ann", concat(["TYPE ", "é".bytes[..1], "\n"])) == ["ERR bad_argument"]
+    expect send("ann", "BACK -1") == ["ERR bad_argument"]
+    expect send("ann", "TYPE 👩‍🦽") == ["OK", "DRAFT 👩‍🦽"]
+  })
+}
+
+test "a caller is never timed out, between keys or in the middle of a line" {
+  with_server(() => {
+    _ = join("ann", "bo")
+    expect send("ann", "TYPE h") == ["OK", "DRAFT h"]
+    wait(72h, jumps: 10)
+    expect exchange("ann", "TYPE ") == []
+    wait(72h, jumps: 10)
+    expect send("ann", "i") == ["OK", "DRAFT hi"]
   })
 }

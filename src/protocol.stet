@@ -1,8 +1,9 @@
 // Parses the lines that a caller sends.
+import ./drafts
 import ./preferences { Mode }
 import ./refusal { Refusal }
 
-pub type Request = set_mode(Mode)
+pub type Request = set_mode(Mode) | call(partner: Text) | edit_draft(drafts.Edit)
 
 // Returns the token of a line such as `HELLO token`.
 pub fn parse_hello(line: [u8]) -> Str? {
@@ -13,10 +14,33 @@ pub fn parse_hello(line: [u8]) -> Str? {
 pub fn parse(line: [u8]) -> Request {
   (verb, rest) = (line.utf8() else fail Refusal.bad_argument).cut(' ')
   argument = rest else ""
-  request: Request? = match verb.upper_ascii() {
-    "MODE" => Mode.from_name(argument.lower_ascii()).map(mode => Request.set_mode(mode))
+  match verb.upper_ascii() {
+    "MODE" => :set_mode(Mode.from_name(argument.lower_ascii()) else fail Refusal.bad_argument)
+    "CALL" => :call(parse_text(argument))
+    "TYPE" => :edit_draft(:add(parse_text(argument)))
+    "BACK" => :edit_draft(:back(if argument.is_blank() { 1 } else { parse_number(argument) }))
+    "BACKWORD" => alone(:edit_draft(:back_word), argument)
+    "CLEAR" => alone(:edit_draft(:clear), argument)
     else => fail Refusal.unknown
   }
+}
 
-  request else fail Refusal.bad_argument
+fn alone(take request: Request, argument: Str) -> Request {
+  if not argument.is_blank() { fail Refusal.bad_argument }
+  request
+}
+
+fn parse_number(argument: Str) -> Size {
+  number = argument.trim().to_int() else fail Refusal.bad_argument
+  Size.of(number) else fail Refusal.bad_argument
+}
+
+// With a control character, text could pass for a line of the relay's, or erase other people's
+// words on the reader's terminal.
+fn parse_text(argument: Str) -> Text {
+  if argument.is_empty() or argument.chars.any(c => c.is_unsafe_to_print()) {
+    fail Refusal.bad_argument
+  }
+
+  argument
 }

@@ -1,4 +1,7 @@
 // Why a request was refused. The caller is sent the case's name, and nothing has changed.
 pub type Refusal =
-  | unknown       // The line isn't a command.
-  | bad_argument  // What follows the command's name isn't what it takes.
+  | unknown         // The line isn't a command.
+  | bad_argument    // What follows the command's name isn't what it takes.
+  | no_such_caller  // CALL named a stranger, or the caller themselves.
+  | no_call         // The command needs a CALL first.
+  | too_long        // The draft would be over its limit.

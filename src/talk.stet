@@ -5,8 +5,10 @@ import server/auth_throttle
 import server/config
 import server/listener
 import server/rules
+import ./commands
 import ./protocol
 import ./refusal { Refusal }
+import ./session { Session }
 import ./state { database }
 
 const max_hello_size = 512
@@ -25,21 +27,24 @@ pub fn handle_connection(edit connection: listener.Connection, tokens: config.To
   connection.idle_timeout = forever
   connection.read_timeout = forever
 
-  connection.send("WELCOME {database.state().preferences_of(name).mode.name} {name}\n")
-  loop {
-    connection.mark_idle()
-    line = connection.read_line(max_line_size)
-    reply = respond(name, line) catch e {
-      match e {
-        Refusal(reason) => "ERR {reason.name}"
-        // The change may have been saved or not, so the requests that follow it mustn't run.
-        error.Error(failure) => {
-          Log.line("can't save a change: {failure}")
-          return connection.send("BYE down\n")
-        }
-      }
-    }
+  var session = Session(name)
+  connection.send(session.welcome(database.state()))
+  converse(edit connection, edit session, tokens) catch error.Error(failure) {
+    // The change may have been saved or not, so the requests that follow it mustn't run.
+    Log.line("the store failed: {failure}")
+    connection.send("BYE down\n")
+  }
+}
 
+fn converse(edit connection: listener.Connection, edit session: Session, tokens: config.Tokens) {
+  loop {
+    view = session.view(database.state())
+    connection.send(session.catch_up(view))
+    connection.mark_idle()
+
+    news = database.watch(state => session.view(state) != view)
+    line = connection.read_line_or(max_line_size, news.key, () => news.is_due()) else continue
+    reply = respond(edit session, line, tokens) catch Refusal(reason) { "ERR {reason.name}" }
     connection.send("{reply}\n")
   }
 }
@@ -62,12 +67,9 @@ fn sign_in(edit connection: listener.Connection, tokens: config.Tokens) -> Text?
   none
 }
 
-fn respond(name: Str, line: [u8]) -> Text {
-  match protocol.parse(line) {
-    :set_mode(mode) => database.change(rules.no_caller(), (state, _) => state.set_mode(name, mode))
-  }
-
-  "OK"
+fn respond(edit session: Session, line: [u8], tokens: config.Tokens) -> Text {
+  command = session.accept(protocol.parse(line), name => tokens.has(name)) else return "OK"
+  database.change(rules.no_caller(), (state, _) => commands.run(edit state, command))
 }
 
 // The listener calls this whenever a connection ends, unless handle_connection returned normally.

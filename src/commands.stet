@@ -1,0 +1,19 @@
+// The changes that callers make to the saved state. One that's refused is discarded whole.
+import ./calls { Seat }
+import ./drafts
+import ./preferences { Mode }
+import ./state { State }
+
+pub type Command = set_mode(name: Text, Mode) | edit_draft(Seat, drafts.Edit)
+
+// Returns the reply.
+pub fn run(edit state: State, command: Command) -> Text {
+  match command {
+    :set_mode(name, mode) => state.set_mode(name, mode)
+    :edit_draft(seat, change) => {
+      state.set_draft(seat, drafts.edited(state.draft(seat), change))
+    }
+  }
+
+  "OK"
+}

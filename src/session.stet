@@ -1,0 +1,43 @@
+// One signed-in connection: what its requests mean, and what it's told unasked. Nothing here waits.
+import ./calls { Seat }
+import ./commands { Command }
+import ./feed { Feed }
+import ./protocol { Request }
+import ./refusal { Refusal }
+import ./state { State }
+
+pub type Session { pub readonly name: Text, feed: Feed? = none }
+
+// All that a session needs from the saved state.
+pub data View { call: feed.View? }
+
+pub fn Session.new(name: Str) -> Session { Session { name } }
+
+pub fn Session.welcome(self, state: State) -> Text {
+  "WELCOME {state.preferences_of(@name).mode.name} {@name}\n"
+}
+
+// Returns the change that a request makes to the saved state, if it makes one.
+pub fn Session.accept(edit self, request: Request, is_caller: fn(Str) -> Bool) -> Command? {
+  match request {
+    :set_mode(mode) => :set_mode(@name, mode)
+    :call(partner) => {
+      if partner == @name or not is_caller(partner) { fail Refusal.no_such_caller }
+      @feed = Feed(Seat.of(@name, partner))
+      none
+    }
+    :edit_draft(change) => :edit_draft(@seat(), change)
+  }
+}
+
+fn Session.seat(self) -> Seat { @feed?.seat else fail Refusal.no_call }
+
+pub fn Session.view(self, state: State) -> View {
+  View { call: @feed.map(open => open.view(state)) }
+}
+
+// Returns the lines that bring the caller up to date.
+pub fn Session.catch_up(edit self, view: View) -> Text {
+  edit open = @feed else return ""
+  open.catch_up(view.call else panic("the view is of this session"))
+}
