@@ -27,7 +27,8 @@ pub fn Seat.of(name: Str, partner: Str) -> Seat {
 
 pub data Party { draft: Draft = "" }
 
-pub type Call { first: Party = Party {}, second: Party = Party {} }
+// Messages are numbered in the order that both sides get them.
+pub type Call { first: Party = Party {}, second: Party = Party {}, last_number: Size = 0 }
 
 pub Call is store.Row
 
@@ -43,4 +44,11 @@ pub fn Call.set_draft(edit self, side: Side, draft: Draft) {
   claim @party(side.other()) == (old self).party(side.other())
 
   @party(side).draft = draft
+}
+
+// Empties a side's draft, and returns the number of the message that it becomes.
+pub fn Call.send(edit self, side: Side) -> Size {
+  @party(side).draft = ""
+  @last_number += 1
+  @last_number
 }

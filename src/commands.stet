@@ -1,10 +1,12 @@
 // The changes that callers make to the saved state. One that's refused is discarded whole.
+import unicode
 import ./calls { Seat }
 import ./drafts
 import ./preferences { Mode }
+import ./refusal { Refusal }
 import ./state { State }
 
-pub type Command = set_mode(name: Text, Mode) | edit_draft(Seat, drafts.Edit)
+pub type Command = set_mode(name: Text, Mode) | edit_draft(Seat, drafts.Edit) | send(Seat)
 
 // Returns the reply.
 pub fn run(edit state: State, command: Command) -> Text {
@@ -12,6 +14,11 @@ pub fn run(edit state: State, command: Command) -> Text {
     :set_mode(name, mode) => state.set_mode(name, mode)
     :edit_draft(seat, change) => {
       state.set_draft(seat, drafts.edited(state.draft(seat), change))
+    }
+    :send(seat) => {
+      text = state.draft(seat)
+      if unicode.trim(text).is_empty() { fail Refusal.empty }
+      state.send(seat, text)
     }
   }
 

@@ -1,22 +1,74 @@
 // What one connection has been told about its call, and what it has to be told next.
+//
+// Nothing is queued for a reader. A feed compares what they were shown with what's saved, so a
+// reader who is slow or away costs no memory, and gets the text as it now stands.
 import ./calls { Seat }
+import ./pieces { Piece }
+import ./preferences { Preferences }
 import ./state { State }
 
-// All that a feed needs from the saved state. While that's unchanged, the feed has no news.
-pub data View { draft: Text }
+// What comes next in the conversation, for one reader.
+pub type Next =
+  | own_message(number: Size, text: Text)
+  | their_message(number: Size, text: Text)
+  | their_draft(Text)
 
-pub type Feed { pub readonly seat: Seat, told_draft: Text? = none }
+// All that a feed needs from the saved state. While that's unchanged, the feed has no news.
+pub data View { draft: Text, next: Next }
+
+pub type Feed {
+  pub readonly seat: Seat,
+  delivered: Size = 0,  // the number of the last message that was delivered whole
+  shown: Text = "",     // what the reader has so far of the other person's next message
+  told_draft: Text? = none,
+}
 
 pub fn Feed.new(seat: Seat) -> Feed { Feed { seat } }
 
 pub fn Feed.view(self, state: State) -> View {
-  View { draft: state.call(@seat.key).party(@seat.side).draft }
+  call = state.call(@seat.key)
+  next: Next = match state.message_after(@seat.key, @delivered) {
+    some((number, message)) if message.author == @seat.side => :own_message(number, message.text)
+    some((number, message)) => :their_message(number, message.text)
+    none => :their_draft(call.party(@seat.side.other()).draft)
+  }
+
+  View { draft: call.party(@seat.side).draft, next }
 }
 
-// Returns the lines that bring the caller up to date.
-pub fn Feed.catch_up(edit self, view: View) -> Text {
+// Returns the lines that are due, as far as the end of one message.
+pub fn Feed.catch_up(edit self, view: View, preferences: Preferences) -> Text {
   var output = ""
   if @told_draft != view.draft { output.add("DRAFT {view.draft}\n") }
   @told_draft = view.draft
+
+  match view.next {
+    :own_message(number, text) => {
+      output.add("SAID {number} {text}\n")
+      @delivered = number
+    }
+    :their_message(number, text) => {
+      @show(edit output, text, true, preferences)
+      output.add("END {number}\n")
+      @shown = ""
+      @delivered = number
+    }
+    :their_draft(text) => @show(edit output, text, false, preferences)
+  }
+
   output
+}
+
+fn Feed.show(edit self, edit output: Text, text: Str, is_final: Bool, preferences: Preferences) {
+  while pieces.next(@shown, text, is_final, preferences.mode) is some(piece) {
+    output.add(line_for(piece))
+    @shown.truncate(@shown.size - piece.removed.size)
+    @shown.add(piece.added)
+  }
+}
+
+// No text has a tab in it, so one can separate the two halves of a correction.
+fn line_for(piece: Piece) -> Text {
+  if piece.removed.is_empty() { return "TEXT {piece.added}\n" }
+  "FIX {piece.removed}\t{piece.added}\n"
 }

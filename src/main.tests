@@ -27,6 +27,21 @@ fn join(name: Str, partner: Str) -> List<Text> {
   send(name, "CALL {partner}")
 }
 
+// Ann and Bo call each other, and Bo reads in the given mode.
+fn start_call(bo_mode: Str) {
+  _ = join("ann", "bo")
+  _ = join("bo", "ann")
+  _ = send("bo", "MODE {bo_mode}")
+  _ = receive("ann")
+}
+
+// Keeps the lines that carry the conversation's text.
+fn spoken(lines: List<Text>) -> List<Text> {
+  lines.filter(line => ["TEXT", "FIX", "END", "SAID"].any(verb => line.starts_with(verb)))
+}
+
+fn heard(connection: Str) -> List<Text> { spoken(receive(connection)) }
+
 // ## Signing in
 
 test "a stranger is sent away, and their later lines aren't run" {
@@ -116,5 +131,61 @@ test "a caller is never timed out, between keys or in the middle of a line" {
     expect exchange("ann", "TYPE ") == []
     wait(72h, jumps: 10)
     expect send("ann", "i") == ["OK", "DRAFT hi"]
+  })
+}
+
+// ## Delivery
+
+test "a reader of keys gets each one, and each backspace" {
+  with_server(() => {
+    start_call("keys")
+    _ = send("ann", "TYPE hu")
+    expect heard("bo") == ["TEXT h", "TEXT u"]
+    _ = send("ann", "BACK")
+    expect heard("bo") == ["FIX u\t"]
+    expect spoken(send("ann", "TYPE i\nSEND")) == ["SAID 1 hi"]
+    expect heard("bo") == ["TEXT i", "END 1"]
+  })
+}
+
+test "a reader of words never sees a slip that's mended within the word" {
+  with_server(() => {
+    start_call("words")
+    _ = send("ann", "TYPE I wamt\nBACK 2\nTYPE nt te")
+    expect heard("bo") == ["TEXT I ", "TEXT want "]
+    _ = send("ann", "TYPE a\nSEND")
+    expect heard("bo") == ["TEXT tea", "END 1"]
+  })
+}
+
+test "a reader of sentences is told at once when one is taken back" {
+  with_server(() => {
+    start_call("sentences")
+    _ = send("ann", "TYPE Hi. Take 10. Th")
+    expect heard("bo") == ["TEXT Hi. ", "TEXT Take 10. "]
+    _ = send("ann", "BACK 5")
+    expect heard("bo") == ["FIX Take 10. \t"]
+    _ = send("ann", "TYPE .\nSEND")
+    expect heard("bo") == ["TEXT Take 1.", "END 1"]
+  })
+}
+
+test "a sent message can't be erased, and a blank one can't be sent" {
+  with_server(() => {
+    start_call("words")
+    _ = send("ann", "TYPE yes\nSEND")
+    expect spoken(send("bo", "BACK 9\nCLEAR")) == ["TEXT yes", "END 1"]
+    expect send("ann", "BACK 9\nSEND\nTYPE  \nSEND")
+      == ["OK", "ERR empty", "OK", "DRAFT  ", "ERR empty"]
+    expect heard("bo") == []
+  })
+}
+
+test "messages wait for someone who's away, and go to nobody else" {
+  with_server(() => {
+    _ = join("ann", "bo")
+    _ = send("ann", "TYPE one\nSEND\nTYPE two\nSEND\nTYPE and th")
+    expect spoken(join("cy", "ann") + send("cy", "CALL bo")) == []
+    expect spoken(join("bo", "ann")) == ["TEXT one", "END 1", "TEXT two", "END 2", "TEXT and "]
   })
 }

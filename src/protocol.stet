@@ -3,7 +3,7 @@ import ./drafts
 import ./preferences { Mode }
 import ./refusal { Refusal }
 
-pub type Request = set_mode(Mode) | call(partner: Text) | edit_draft(drafts.Edit)
+pub type Request = set_mode(Mode) | call(partner: Text) | edit_draft(drafts.Edit) | send
 
 // Returns the token of a line such as `HELLO token`.
 pub fn parse_hello(line: [u8]) -> Str? {
@@ -21,6 +21,7 @@ pub fn parse(line: [u8]) -> Request {
     "BACK" => :edit_draft(:back(if argument.is_blank() { 1 } else { parse_number(argument) }))
     "BACKWORD" => alone(:edit_draft(:back_word), argument)
     "CLEAR" => alone(:edit_draft(:clear), argument)
+    "SEND" => alone(:send, argument)
     else => fail Refusal.unknown
   }
 }

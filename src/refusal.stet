@@ -5,3 +5,4 @@ pub type Refusal =
   | no_such_caller  // CALL named a stranger, or the caller themselves.
   | no_call         // The command needs a CALL first.
   | too_long        // The draft would be over its limit.
+  | empty           // There's nothing to send.

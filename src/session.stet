@@ -2,6 +2,7 @@
 import ./calls { Seat }
 import ./commands { Command }
 import ./feed { Feed }
+import ./preferences { Preferences }
 import ./protocol { Request }
 import ./refusal { Refusal }
 import ./state { State }
@@ -9,7 +10,7 @@ import ./state { State }
 pub type Session { pub readonly name: Text, feed: Feed? = none }
 
 // All that a session needs from the saved state.
-pub data View { call: feed.View? }
+pub data View { preferences: Preferences, call: feed.View? }
 
 pub fn Session.new(name: Str) -> Session { Session { name } }
 
@@ -27,17 +28,18 @@ pub fn Session.accept(edit self, request: Request, is_caller: fn(Str) -> Bool) -
       none
     }
     :edit_draft(change) => :edit_draft(@seat(), change)
+    :send => :send(@seat())
   }
 }
 
 fn Session.seat(self) -> Seat { @feed?.seat else fail Refusal.no_call }
 
 pub fn Session.view(self, state: State) -> View {
-  View { call: @feed.map(open => open.view(state)) }
+  View { preferences: state.preferences_of(@name), call: @feed.map(open => open.view(state)) }
 }
 
 // Returns the lines that bring the caller up to date.
 pub fn Session.catch_up(edit self, view: View) -> Text {
   edit open = @feed else return ""
-  open.catch_up(view.call else panic("the view is of this session"))
+  open.catch_up(view.call else panic("the view is of this session"), view.preferences)
 }

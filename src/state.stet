@@ -1,13 +1,21 @@
 // What's saved, and the rules that every change to it has to follow.
 import server/saved_state
 import server/store
-import ./calls { Call, CallKey, Seat }
+import ./calls { Call, CallKey, Seat, Side }
 import ./drafts { Draft }
 import ./preferences { Mode, Preferences }
+
+pub data Message { author: Side, text: Draft }
+
+// The call's key, and then the message's number.
+type MessageKey = (Text, Text, Int)
+
+fn message_key(key: CallKey, number: Int) -> MessageKey { (key.0, key.1, number) }
 
 pub type State {
   preferences: store.Table<Text, Preferences> = store.Table(),
   calls: store.Table<CallKey, Call> = store.Table(),
+  messages: store.Table<MessageKey, Message> = store.Table(),
 }
 
 pub State is store.Tables
@@ -38,4 +46,21 @@ pub fn State.set_draft(edit self, seat: Seat, draft: Draft) {
   var call = @call(seat.key)
   call.set_draft(seat.side, draft)
   @calls.put(seat.key, call)
+}
+
+// ## Messages
+
+// Saves `text` as a side's next message, in place of their draft.
+pub fn State.send(edit self, seat: Seat, text: Draft) {
+  var call = @call(seat.key)
+  number = call.send(seat.side)
+  @messages.insert(message_key(seat.key, number), Message { author: seat.side, text })
+  @calls.put(seat.key, call)
+}
+
+// Returns the call's first message after the one with this number.
+pub fn State.message_after(self, key: CallKey, number: Size) -> (Size, Message)? {
+  var later = @messages.all().under(key).after(message_key(key, number))
+  row = try later.next()
+  (row.key().2, row.value())
 }
