@@ -25,7 +25,10 @@ pub fn Seat.of(name: Str, partner: Str) -> Seat {
   }
 }
 
-pub data Party { draft: Draft = "" }
+pub data Party {
+  draft: Draft = "",
+  confirmed: Size = 0,  // This side has every message up to this number.
+}
 
 // Messages are numbered in the order that both sides get them.
 pub type Call { first: Party = Party {}, second: Party = Party {}, last_number: Size = 0 }
@@ -52,3 +55,10 @@ pub fn Call.send(edit self, side: Side) -> Size {
   @last_number += 1
   @last_number
 }
+
+pub fn Call.confirm(edit self, side: Side, number: Size) {
+  @party(side).confirmed = max(@party(side).confirmed, number)
+}
+
+// Nobody needs the messages up to this number any more.
+pub fn Call.confirmed_by_both(self) -> Size { min(@first.confirmed, @second.confirmed) }

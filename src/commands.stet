@@ -6,7 +6,11 @@ import ./preferences { Mode }
 import ./refusal { Refusal }
 import ./state { State }
 
-pub type Command = set_mode(name: Text, Mode) | edit_draft(Seat, drafts.Edit) | send(Seat)
+pub type Command =
+  | set_mode(name: Text, Mode)
+  | edit_draft(Seat, drafts.Edit)
+  | send(Seat)
+  | confirm(Seat, number: Size)
 
 // Returns the reply.
 pub fn run(edit state: State, command: Command) -> Text {
@@ -20,6 +24,7 @@ pub fn run(edit state: State, command: Command) -> Text {
       if unicode.trim(text).is_empty() { fail Refusal.empty }
       state.send(seat, text)
     }
+    :confirm(seat, number) => state.confirm(seat, number)
   }
 
   "OK"

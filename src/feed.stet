@@ -18,12 +18,16 @@ pub data View { draft: Text, next: Next }
 
 pub type Feed {
   pub readonly seat: Seat,
-  delivered: Size = 0,  // the number of the last message that was delivered whole
-  shown: Text = "",     // what the reader has so far of the other person's next message
+  pub readonly delivered: Size,  // the number of the last message that was delivered whole
+  shown: Text = "",              // what the reader has so far of the other person's next message
   told_draft: Text? = none,
 }
 
-pub fn Feed.new(seat: Seat) -> Feed { Feed { seat } }
+// What was written to an earlier connection may never have arrived, so a feed starts after the last
+// message that its reader confirmed.
+pub fn Feed.new(state: State, seat: Seat) -> Feed {
+  Feed { seat, delivered: state.call(seat.key).party(seat.side).confirmed }
+}
 
 pub fn Feed.view(self, state: State) -> View {
   call = state.call(@seat.key)

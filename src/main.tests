@@ -1,5 +1,8 @@
 // These tests run the real main on a simulated network, disk and clock.
-import server/scenarios { checkpoint, power_loss, send_sigterm, start, wait, write_bytes }
+import server/scenarios {
+  checkpoint, close, set_disk_fault, stored_rows, power_loss, send_sigterm, start, wait,
+  write_bytes,
+}
 
 with scenarios
 
@@ -187,5 +190,41 @@ test "messages wait for someone who's away, and go to nobody else" {
     _ = send("ann", "TYPE one\nSEND\nTYPE two\nSEND\nTYPE and th")
     expect spoken(join("cy", "ann") + send("cy", "CALL bo")) == []
     expect spoken(join("bo", "ann")) == ["TEXT one", "END 1", "TEXT two", "END 2", "TEXT and "]
+  })
+}
+
+// ## Confirming
+
+test "what wasn't confirmed comes again after a dropped link" {
+  with_server(() => {
+    start_call("words")
+    _ = send("ann", "TYPE one\nSEND\nTYPE two\nSEND")
+    expect heard("bo") == ["TEXT one", "END 1", "TEXT two", "END 2"]
+    expect send("bo", "GOT 3\nGOT 1\nGOT 0") == ["ERR not_delivered", "OK", "OK"]
+    close("bo")
+    expect spoken(join("bo", "ann")) == ["TEXT two", "END 2"]
+  })
+}
+
+test "a message is forgotten once both sides have confirmed it" {
+  with_server(() => {
+    start_call("words")
+    _ = send("ann", "TYPE one\nSEND\nTYPE two\nSEND")
+    _ = send("bo", "GOT 2")
+    expect stored_rows("messages").size == 2
+    _ = send("ann", "GOT 1")
+    expect stored_rows("messages").size == 1
+  })
+}
+
+test "a key that can't be saved ends the connection, so later keys don't act on the wrong text" {
+  with_server(() => {
+    _ = join("ann", "bo")
+    _ = send("ann", "TYPE no")
+    set_disk_fault(:full)
+    expect send("ann", "TYPE x\nBACK") == ["BYE down"]
+    set_disk_fault(:ok)
+    close("ann")
+    expect join("ann", "bo").has("DRAFT no")
   })
 }

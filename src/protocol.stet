@@ -3,7 +3,12 @@ import ./drafts
 import ./preferences { Mode }
 import ./refusal { Refusal }
 
-pub type Request = set_mode(Mode) | call(partner: Text) | edit_draft(drafts.Edit) | send
+pub type Request =
+  | set_mode(Mode)
+  | call(partner: Text)
+  | edit_draft(drafts.Edit)
+  | send
+  | confirm(number: Size)
 
 // Returns the token of a line such as `HELLO token`.
 pub fn parse_hello(line: [u8]) -> Str? {
@@ -22,6 +27,7 @@ pub fn parse(line: [u8]) -> Request {
     "BACKWORD" => alone(:edit_draft(:back_word), argument)
     "CLEAR" => alone(:edit_draft(:clear), argument)
     "SEND" => alone(:send, argument)
+    "GOT" => :confirm(parse_number(argument))
     else => fail Refusal.unknown
   }
 }

@@ -6,3 +6,5 @@ pub type Refusal =
   | no_call         // The command needs a CALL first.
   | too_long        // The draft would be over its limit.
   | empty           // There's nothing to send.
+  | not_delivered   // GOT named a message that this connection hasn't been given.
+  | full            // The call has too many messages that aren't confirmed.

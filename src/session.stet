@@ -19,20 +19,29 @@ pub fn Session.welcome(self, state: State) -> Text {
 }
 
 // Returns the change that a request makes to the saved state, if it makes one.
-pub fn Session.accept(edit self, request: Request, is_caller: fn(Str) -> Bool) -> Command? {
+pub fn Session.accept(
+  edit self,
+  state: State,
+  request: Request,
+  is_caller: fn(Str) -> Bool,
+) -> Command? {
   match request {
     :set_mode(mode) => :set_mode(@name, mode)
     :call(partner) => {
       if partner == @name or not is_caller(partner) { fail Refusal.no_such_caller }
-      @feed = Feed(Seat.of(@name, partner))
+      @feed = Feed(state, Seat.of(@name, partner))
       none
     }
-    :edit_draft(change) => :edit_draft(@seat(), change)
-    :send => :send(@seat())
+    :edit_draft(change) => :edit_draft(@open_feed().seat, change)
+    :send => :send(@open_feed().seat)
+    :confirm(number) => {
+      if number > @open_feed().delivered { fail Refusal.not_delivered }
+      :confirm(@open_feed().seat, number)
+    }
   }
 }
 
-fn Session.seat(self) -> Seat { @feed?.seat else fail Refusal.no_call }
+fn Session.open_feed(self) -> Feed { @feed else fail Refusal.no_call }
 
 pub fn Session.view(self, state: State) -> View {
   View { preferences: state.preferences_of(@name), call: @feed.map(open => open.view(state)) }

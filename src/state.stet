@@ -4,6 +4,9 @@ import server/store
 import ./calls { Call, CallKey, Seat, Side }
 import ./drafts { Draft }
 import ./preferences { Mode, Preferences }
+import ./refusal { Refusal }
+
+pub const max_kept_messages = 1_000  // in one call
 
 pub data Message { author: Side, text: Draft }
 
@@ -23,7 +26,16 @@ pub State is store.Tables
 pub const database = saved_state.Database<State>.new()
 
 pub State is saved_state.Stored {
-  fn rules(_before: State, _after: State, edit _tx: saved_state.Tx) {}
+  // This runs after every change, and nothing is saved if a rule is broken.
+  fn rules(before: State, after: State, edit tx: saved_state.Tx) {
+    are_kept = after.messages.all_changes(before.messages, (key, was, now) => {
+      call = after.call((key.0, key.1))
+      has_arrived = key.2 <= call.party(:first).confirmed and key.2 <= call.party(:second).confirmed
+      was is none or now == was or (now is none and has_arrived)
+    })
+
+    tx.guard_rule("a message is kept as it was sent until both sides have confirmed it", are_kept)
+  }
 }
 
 // ## Preferences
@@ -52,6 +64,7 @@ pub fn State.set_draft(edit self, seat: Seat, draft: Draft) {
 
 // Saves `text` as a side's next message, in place of their draft.
 pub fn State.send(edit self, seat: Seat, text: Draft) {
+  if @messages.count_under(seat.key) >= max_kept_messages { fail Refusal.full }
   var call = @call(seat.key)
   number = call.send(seat.side)
   @messages.insert(message_key(seat.key, number), Message { author: seat.side, text })
@@ -63,4 +76,13 @@ pub fn State.message_after(self, key: CallKey, number: Size) -> (Size, Message)?
   var later = @messages.all().under(key).after(message_key(key, number))
   row = try later.next()
   (row.key().2, row.value())
+}
+
+// Records that a side has the messages up to `number`, and forgets those that both sides have.
+pub fn State.confirm(edit self, seat: Seat, number: Size) {
+  var call = @call(seat.key)
+  call.confirm(seat.side, number)
+  last = message_key(seat.key, call.confirmed_by_both())
+  for key in @messages.all().under(seat.key).through(last).keys() { @messages.remove(key) }
+  @calls.put(seat.key, call)
 }

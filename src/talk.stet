@@ -68,8 +68,12 @@ fn sign_in(edit connection: listener.Connection, tokens: config.Tokens) -> Text?
 }
 
 fn respond(edit session: Session, line: [u8], tokens: config.Tokens) -> Text {
-  command = session.accept(protocol.parse(line), name => tokens.has(name)) else return "OK"
-  database.change(rules.no_caller(), (state, _) => commands.run(edit state, command))
+  request = protocol.parse(line)
+  command = session.accept(database.state(), request, name => tokens.has(name)) else return "OK"
+  database.change(rules.no_caller(), (state, tx) => {
+    if command is :confirm(_, _) { tx.allow_when_full() }  // That's how room is made.
+    commands.run(edit state, command)
+  })
 }
 
 // The listener calls this whenever a connection ends, unless handle_connection returned normally.

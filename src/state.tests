@@ -1,0 +1,35 @@
+const ann = Seat.of("ann", "bo")
+const bo = Seat.of("bo", "ann")
+
+test "a full call refuses a message and keeps its draft, until both sides confirm one" {
+  var state = State {}
+  for _ in 0..max_kept_messages { state.send(ann, "hi") }
+  state.set_draft(bo, "mine")
+  expect state.send(bo, "mine") fails :full
+  expect state.draft(bo) == "mine"
+  expect state.send(Seat.of("ann", "bob"), "another call") succeeds
+
+  state.confirm(bo, 1)
+  expect state.send(bo, "mine") fails :full
+  state.confirm(ann, 1)
+  expect state.send(bo, "mine") succeeds
+}
+
+// Returns whether the rules allow this edit to a call whose one message only Ann has confirmed.
+fn is_allowed(make_edit: fn(edit State)) -> Bool {
+  var before = State {}
+  before.send(ann, "hi")
+  before.confirm(ann, 1)
+
+  var after = copy before, tx = saved_state.fake_tx("", Moment.epoch())
+  make_edit(edit after)
+  saved_state.run_rules(before, after, edit tx)
+  tx.broken_rule is none
+}
+
+test "the store refuses to lose or to change a message that someone still needs" {
+  key = message_key(ann.key, 1)
+  expect is_allowed(state => state.confirm(bo, 1))
+  expect not is_allowed(state => state.messages.remove(key))
+  expect not is_allowed(state => state.messages.put(key, Message { author: :first, text: "ho" }))
+}
