@@ -30,8 +30,21 @@ pub data Party {
   confirmed: Size = 0,  // This side has every message up to this number.
 }
 
-// Messages are numbered in the order that both sides get them.
-pub type Call { first: Party = Party {}, second: Party = Party {}, last_number: Size = 0 }
+// Taking the turn reserves the next number for the holder's message. A reply is saved like any
+// other message, but gets a later number, and readers stop at the reserved one until the turn ends.
+data Hold { side: Side, number: Size, is_other_next: Bool = false }
+
+// Messages are numbered in the order that both sides get them. A turn that ends with no message
+// leaves a gap.
+pub type Call {
+  first: Party = Party {},
+  second: Party = Party {},
+  last_number: Size = 0,
+  hold: Hold? = none,
+}
+
+// The turn, as one side sees it. `next` is like `wait`, but the turn will then pass to that side.
+pub type Turn = open | yours | wait | next
 
 pub Call is store.Row
 
@@ -49,11 +62,56 @@ pub fn Call.set_draft(edit self, side: Side, draft: Draft) {
   @party(side).draft = draft
 }
 
-// Empties a side's draft, and returns the number of the message that it becomes.
-pub fn Call.send(edit self, side: Side) -> Size {
-  @party(side).draft = ""
+// ## The turn
+
+pub fn Call.turn(self, side: Side) -> Turn {
+  hold = @hold else return :open
+  if hold.side == side { :yours } else if hold.is_other_next { :next } else { :wait }
+}
+
+// Takes the turn, or asks to be next, so that a fast typist can't win it back every time.
+pub fn Call.ask_for_turn(edit self, side: Side) {
+  edit hold = @hold else return @give_turn(side)
+  if hold.side != side { hold.is_other_next = true }
+}
+
+// Ends a side's turn, or their wait for it.
+pub fn Call.release(edit self, side: Side) {
+  edit hold = @hold else return
+  if hold.side != side {
+    hold.is_other_next = false
+  } else if hold.is_other_next {
+    @give_turn(side.other())
+  } else {
+    @hold = none
+  }
+}
+
+fn Call.give_turn(edit self, side: Side) {
   @last_number += 1
-  @last_number
+  @hold = Hold { side, number: @last_number }
+}
+
+// ## Messages
+
+// Messages up to this number may be delivered, and any later ones are held.
+pub fn Call.last_deliverable(self) -> Size {
+  if @hold is some(hold) { hold.number - 1 } else { @last_number }
+}
+
+// Empties a side's draft, and returns the number of the message that it becomes. That ends their
+// turn, or their wait for it.
+pub fn Call.send(edit self, side: Side) -> Size {
+  number = if @hold is some(hold) and hold.side == side {
+    hold.number
+  } else {
+    @last_number += 1
+    @last_number
+  }
+
+  @party(side).draft = ""
+  @release(side)
+  number
 }
 
 pub fn Call.confirm(edit self, side: Side, number: Size) {

@@ -10,6 +10,8 @@ pub type Command =
   | set_mode(name: Text, Mode)
   | edit_draft(Seat, drafts.Edit)
   | send(Seat)
+  | hold(Seat)
+  | release(Seat)
   | confirm(Seat, number: Size)
 
 // Returns the reply.
@@ -22,8 +24,12 @@ pub fn run(edit state: State, command: Command) -> Text {
     :send(seat) => {
       text = state.draft(seat)
       if unicode.trim(text).is_empty() { fail Refusal.empty }
+      is_held = state.turn(seat) is :wait | :next
       state.send(seat, text)
+      if is_held { return "OK held" }
     }
+    :hold(seat) => state.ask_for_turn(seat)
+    :release(seat) => state.release(seat)
     :confirm(seat, number) => state.confirm(seat, number)
   }
 

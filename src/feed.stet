@@ -2,7 +2,7 @@
 //
 // Nothing is queued for a reader. A feed compares what they were shown with what's saved, so a
 // reader who is slow or away costs no memory, and gets the text as it now stands.
-import ./calls { Seat }
+import ./calls { Seat, Turn }
 import ./pieces { Piece }
 import ./preferences { Preferences }
 import ./state { State }
@@ -12,15 +12,17 @@ pub type Next =
   | own_message(number: Size, text: Text)
   | their_message(number: Size, text: Text)
   | their_draft(Text)
+  | held  // The reader has the turn, so the other person's typing waits.
 
 // All that a feed needs from the saved state. While that's unchanged, the feed has no news.
-pub data View { draft: Text, next: Next }
+pub data View { draft: Text, turn: Turn, next: Next }
 
 pub type Feed {
   pub readonly seat: Seat,
   pub readonly delivered: Size,  // the number of the last message that was delivered whole
   shown: Text = "",              // what the reader has so far of the other person's next message
   told_draft: Text? = none,
+  told_turn: Turn? = none,
 }
 
 // What was written to an earlier connection may never have arrived, so a feed starts after the last
@@ -31,20 +33,24 @@ pub fn Feed.new(state: State, seat: Seat) -> Feed {
 
 pub fn Feed.view(self, state: State) -> View {
   call = state.call(@seat.key)
+  turn = call.turn(@seat.side)
   next: Next = match state.message_after(@seat.key, @delivered) {
     some((number, message)) if message.author == @seat.side => :own_message(number, message.text)
     some((number, message)) => :their_message(number, message.text)
+    none if turn is :yours => :held
     none => :their_draft(call.party(@seat.side.other()).draft)
   }
 
-  View { draft: call.party(@seat.side).draft, next }
+  View { draft: call.party(@seat.side).draft, turn, next }
 }
 
 // Returns the lines that are due, as far as the end of one message.
 pub fn Feed.catch_up(edit self, view: View, preferences: Preferences) -> Text {
   var output = ""
   if @told_draft != view.draft { output.add("DRAFT {view.draft}\n") }
+  if @told_turn != view.turn { output.add("TURN {view.turn.name}\n") }
   @told_draft = view.draft
+  @told_turn = view.turn
 
   match view.next {
     :own_message(number, text) => {
@@ -58,6 +64,7 @@ pub fn Feed.catch_up(edit self, view: View, preferences: Preferences) -> Text {
       @delivered = number
     }
     :their_draft(text) => @show(edit output, text, false, preferences)
+    :held => {}
   }
 
   output

@@ -1,4 +1,5 @@
 // These tests run the real main on a simulated network, disk and clock.
+import tasks
 import server/scenarios {
   checkpoint, close, set_disk_fault, stored_rows, power_loss, send_sigterm, start, wait,
   write_bytes,
@@ -226,5 +227,69 @@ test "a key that can't be saved ends the connection, so later keys don't act on 
     set_disk_fault(:ok)
     close("ann")
     expect join("ann", "bo").has("DRAFT no")
+  })
+}
+
+// ## The turn
+
+test "replies are held while someone has the turn, and follow their message" {
+  with_server(() => {
+    start_call("words")
+    expect send("ann", "HOLD") == ["OK", "TURN yours"]
+    expect receive("bo") == ["TURN wait"]
+
+    expect send("bo", "TYPE tea?\nSEND\nRELEASE\nTYPE or co").has("OK held")
+    expect send("ann", "TYPE I want") == ["OK", "DRAFT I want"]
+    expect heard("bo") == ["TEXT I "]
+    expect send("ann", "GOT 2") == ["ERR not_delivered"]
+
+    expect spoken(send("ann", "SEND")) == ["SAID 1 I want", "TEXT tea?", "END 2", "TEXT or "]
+    expect receive("bo") == ["TURN open", "TEXT want", "END 1", "SAID 2 tea?"]
+  })
+}
+
+test "releasing the turn lets the replies through, and keeps the draft" {
+  with_server(() => {
+    start_call("words")
+    _ = send("ann", "TYPE um\nHOLD")
+    _ = send("bo", "TYPE tea?\nSEND")
+    expect send("ann", "RELEASE") == ["OK", "TURN open", "TEXT tea?", "END 2"]
+    expect spoken(send("ann", "SEND")) == ["SAID 3 um"]
+  })
+}
+
+test "whoever asked to be next gets the turn, however quickly the holder asks again" {
+  with_server(() => {
+    start_call("words")
+    _ = send("bo", "HOLD")
+    expect send("ann", "HOLD") == ["TURN wait", "OK", "TURN next"]
+    expect send("bo", "TYPE and\nSEND\nHOLD").last() == "TURN next"
+    expect receive("ann").has("TURN yours")
+  })
+}
+
+test "a turn, its draft and the held replies outlast days of silence and a power failure" {
+  with_server(() => {
+    start_call("words")
+    _ = send("ann", "HOLD\nTYPE I")
+    _ = send("bo", "TYPE well?\nSEND")
+    wait(72h, jumps: 10)
+    expect receive("ann") == []
+
+    power_loss()
+    start([])
+    close("ann")
+    back = join("ann", "bo")
+    expect back.has("DRAFT I") and back.has("TURN yours") and spoken(back) == []
+    expect spoken(send("ann", "SEND")) == ["SAID 1 I", "TEXT well?", "END 2"]
+  })
+}
+
+test "when both ask for the turn at once, one has it and the other is next" {
+  with_server(() => {
+    start_call("words")
+    replies = simulate(only: [], () => tasks.map(["ann", "bo"], name => send(name, "HOLD")))
+    turns = replies.filter_map(lines => lines.filter(line => line.starts_with("TURN")).last())
+    expect turns.sorted() == ["TURN next", "TURN yours"]
   })
 }

@@ -8,6 +8,8 @@ pub type Request =
   | call(partner: Text)
   | edit_draft(drafts.Edit)
   | send
+  | hold
+  | release
   | confirm(number: Size)
 
 // Returns the token of a line such as `HELLO token`.
@@ -27,6 +29,8 @@ pub fn parse(line: [u8]) -> Request {
     "BACKWORD" => alone(:edit_draft(:back_word), argument)
     "CLEAR" => alone(:edit_draft(:clear), argument)
     "SEND" => alone(:send, argument)
+    "HOLD" => alone(:hold, argument)
+    "RELEASE" => alone(:release, argument)
     "GOT" => :confirm(parse_number(argument))
     else => fail Refusal.unknown
   }

@@ -34,6 +34,8 @@ pub fn Session.accept(
     }
     :edit_draft(change) => :edit_draft(@open_feed().seat, change)
     :send => :send(@open_feed().seat)
+    :hold => :hold(@open_feed().seat)
+    :release => :release(@open_feed().seat)
     :confirm(number) => {
       if number > @open_feed().delivered { fail Refusal.not_delivered }
       :confirm(@open_feed().seat, number)

@@ -1,7 +1,7 @@
 // What's saved, and the rules that every change to it has to follow.
 import server/saved_state
 import server/store
-import ./calls { Call, CallKey, Seat, Side }
+import ./calls { Call, CallKey, Seat, Side, Turn }
 import ./drafts { Draft }
 import ./preferences { Mode, Preferences }
 import ./refusal { Refusal }
@@ -54,35 +54,45 @@ pub fn State.call(self, key: CallKey) -> Call { @calls.get(key) else Call() }
 
 pub fn State.draft(self, seat: Seat) -> Draft { @call(seat.key).party(seat.side).draft }
 
-pub fn State.set_draft(edit self, seat: Seat, draft: Draft) {
-  var call = @call(seat.key)
-  call.set_draft(seat.side, draft)
-  @calls.put(seat.key, call)
+pub fn State.turn(self, seat: Seat) -> Turn { @call(seat.key).turn(seat.side) }
+
+fn State.call_to_edit(edit self, key: CallKey) -> edit Call {
+  if not @calls.has(key) { @calls.insert(key, Call()) }
+  edit call = @calls.get_to_edit(key) else panic("the call was just added")
+  call
 }
+
+pub fn State.set_draft(edit self, seat: Seat, draft: Draft) {
+  @call_to_edit(seat.key).set_draft(seat.side, draft)
+}
+
+pub fn State.ask_for_turn(edit self, seat: Seat) { @call_to_edit(seat.key).ask_for_turn(seat.side) }
+
+pub fn State.release(edit self, seat: Seat) { @call_to_edit(seat.key).release(seat.side) }
 
 // ## Messages
 
 // Saves `text` as a side's next message, in place of their draft.
 pub fn State.send(edit self, seat: Seat, text: Draft) {
-  if @messages.count_under(seat.key) >= max_kept_messages { fail Refusal.full }
-  var call = @call(seat.key)
-  number = call.send(seat.side)
+  // The holder has one more place, so that held replies can't crowd out the message they wait for.
+  room = max_kept_messages + (if @turn(seat) is :yours { 1 } else { 0 })
+  if @messages.count_under(seat.key) >= room { fail Refusal.full }
+
+  number = @call_to_edit(seat.key).send(seat.side)
   @messages.insert(message_key(seat.key, number), Message { author: seat.side, text })
-  @calls.put(seat.key, call)
 }
 
-// Returns the call's first message after the one with this number.
+// Returns the call's first message after the one with this number, unless that's held.
 pub fn State.message_after(self, key: CallKey, number: Size) -> (Size, Message)? {
-  var later = @messages.all().under(key).after(message_key(key, number))
+  last = message_key(key, @call(key).last_deliverable())
+  var later = @messages.all().after(message_key(key, number)).through(last)
   row = try later.next()
   (row.key().2, row.value())
 }
 
 // Records that a side has the messages up to `number`, and forgets those that both sides have.
 pub fn State.confirm(edit self, seat: Seat, number: Size) {
-  var call = @call(seat.key)
-  call.confirm(seat.side, number)
-  last = message_key(seat.key, call.confirmed_by_both())
+  @call_to_edit(seat.key).confirm(seat.side, number)
+  last = message_key(seat.key, @call(seat.key).confirmed_by_both())
   for key in @messages.all().under(seat.key).through(last).keys() { @messages.remove(key) }
-  @calls.put(seat.key, call)
 }

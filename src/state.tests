@@ -33,3 +33,14 @@ test "the store refuses to lose or to change a message that someone still needs"
   expect not is_allowed(state => state.messages.remove(key))
   expect not is_allowed(state => state.messages.put(key, Message { author: :first, text: "ho" }))
 }
+
+test "held replies can't stop the holder from sending, and turns don't get around the limit" {
+  var state = State {}
+  state.ask_for_turn(ann)
+  for _ in 0..max_kept_messages { state.send(bo, "hurry up") }
+  expect state.send(ann, "at last") succeeds
+  expect state.message_after(ann.key, 0) == (1, Message { author: :first, text: "at last" })
+
+  state.ask_for_turn(ann)
+  expect state.send(ann, "again") fails :full
+}
