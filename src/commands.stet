@@ -2,12 +2,13 @@
 import unicode
 import ./calls { Seat }
 import ./drafts
-import ./preferences { Mode }
+import ./preferences { Mode, Pace }
 import ./refusal { Refusal }
 import ./state { State }
 
 pub type Command =
   | set_mode(name: Text, Mode)
+  | set_pace(name: Text, Pace)
   | edit_draft(Seat, drafts.Edit)
   | send(Seat)
   | hold(Seat)
@@ -18,6 +19,7 @@ pub type Command =
 pub fn run(edit state: State, command: Command) -> Text {
   match command {
     :set_mode(name, mode) => state.set_mode(name, mode)
+    :set_pace(name, pace) => state.set_pace(name, pace)
     :edit_draft(seat, change) => {
       state.set_draft(seat, drafts.edited(state.draft(seat), change))
     }

@@ -2,9 +2,10 @@
 //
 // Nothing is queued for a reader. A feed compares what they were shown with what's saved, so a
 // reader who is slow or away costs no memory, and gets the text as it now stands.
+import unicode
 import ./calls { Seat, Turn }
 import ./pieces { Piece }
-import ./preferences { Preferences }
+import ./preferences { Pace, Preferences, reading_time }
 import ./state { State }
 
 // What comes next in the conversation, for one reader.
@@ -17,10 +18,13 @@ pub type Next =
 // All that a feed needs from the saved state. While that's unchanged, the feed has no news.
 pub data View { draft: Text, turn: Turn, next: Next }
 
+data LastPiece { sent_at: MonotonicTime, characters: Size }
+
 pub type Feed {
   pub readonly seat: Seat,
   pub readonly delivered: Size,  // the number of the last message that was delivered whole
   shown: Text = "",              // what the reader has so far of the other person's next message
+  last_piece: LastPiece? = none,
   told_draft: Text? = none,
   told_turn: Turn? = none,
 }
@@ -44,8 +48,9 @@ pub fn Feed.view(self, state: State) -> View {
   View { draft: call.party(@seat.side).draft, turn, next }
 }
 
-// Returns the lines that are due, as far as the end of one message.
-pub fn Feed.catch_up(edit self, view: View, preferences: Preferences) -> Text {
+// Returns the lines that are due, as far as the end of one message. Only the other person's text is
+// paced, so a slow reader still hears at once that they should wait.
+pub fn Feed.catch_up(edit self, view: View, preferences: Preferences, now: MonotonicTime) -> Text {
   var output = ""
   if @told_draft != view.draft { output.add("DRAFT {view.draft}\n") }
   if @told_turn != view.turn { output.add("TURN {view.turn.name}\n") }
@@ -58,23 +63,43 @@ pub fn Feed.catch_up(edit self, view: View, preferences: Preferences) -> Text {
       @delivered = number
     }
     :their_message(number, text) => {
-      @show(edit output, text, true, preferences)
-      output.add("END {number}\n")
-      @shown = ""
-      @delivered = number
+      @show(edit output, text, true, preferences, now)
+      if @shown == text {
+        output.add("END {number}\n")
+        @shown = ""
+        @delivered = number
+      }
     }
-    :their_draft(text) => @show(edit output, text, false, preferences)
+    :their_draft(text) => @show(edit output, text, false, preferences, now)
     :held => {}
   }
 
   output
 }
 
-fn Feed.show(edit self, edit output: Text, text: Str, is_final: Bool, preferences: Preferences) {
-  while pieces.next(@shown, text, is_final, preferences.mode) is some(piece) {
+// If the reader is still busy with the last piece at `now`, returns when they'll be done. That's
+// worked out each time, so that a new pace applies at once.
+pub fn Feed.paused_until(self, pace: Pace, now: MonotonicTime) -> MonotonicTime? {
+  last = try @last_piece
+  end = last.sent_at + reading_time(last.characters, pace)
+  if now < end { end } else { none }
+}
+
+fn Feed.show(
+  edit self,
+  edit output: Text,
+  text: Str,
+  is_final: Bool,
+  preferences: Preferences,
+  now: MonotonicTime,
+) {
+  while @paused_until(preferences.pace, now) is none {
+    piece = pieces.next(@shown, text, is_final, preferences.mode) else return
     output.add(line_for(piece))
     @shown.truncate(@shown.size - piece.removed.size)
     @shown.add(piece.added)
+    characters = unicode.grapheme_count(piece.removed) + unicode.grapheme_count(piece.added)
+    @last_piece = LastPiece { sent_at: now, characters }
   }
 }
 

@@ -60,14 +60,14 @@ test "a stranger is sent away, and their later lines aren't run" {
   })
 }
 
-test "a caller's mode is their own, and survives a power failure" {
+test "a caller's mode and pace are their own, and survive a power failure" {
   with_server(() => {
-    expect sign_in("ann", "ann") == ["WELCOME words ann"]
-    expect send("ann", "MODE sentences") == ["OK"]
+    expect sign_in("ann", "ann") == ["WELCOME words 0 ann"]
+    expect send("ann", "MODE sentences\nPACE 90") == ["OK", "OK"]
     power_loss()
     start([])
-    expect sign_in("ann again", "ann") == ["WELCOME sentences ann"]
-    expect sign_in("bo", "bo") == ["WELCOME words bo"]
+    expect sign_in("ann again", "ann") == ["WELCOME sentences 90 ann"]
+    expect sign_in("bo", "bo") == ["WELCOME words 0 bo"]
   })
 }
 
@@ -76,6 +76,13 @@ test "a mistyped line doesn't cost a caller their connection" {
     _ = sign_in("ann", "ann")
     expect send("ann", "MOED keys\nMODE loud\nmode KEYS\r")
       == ["ERR unknown", "ERR bad_argument", "OK"]
+  })
+}
+
+test "a line that's too long ends the connection, even if it's unfinished" {
+  with_server(() => {
+    _ = join("ann", "bo")
+    expect exchange("ann", "TYPE {"a".repeat(9_000)}{each("", "\n")}") == ["BYE too_long"]
   })
 }
 
@@ -291,5 +298,55 @@ test "when both ask for the turn at once, one has it and the other is next" {
     replies = simulate(only: [], () => tasks.map(["ann", "bo"], name => send(name, "HOLD")))
     turns = replies.filter_map(lines => lines.filter(line => line.starts_with("TURN")).last())
     expect turns.sorted() == ["TURN next", "TURN yours"]
+  })
+}
+
+// ## Pace
+
+test "each piece is followed by the time that it takes to read" {
+  with_server(() => {
+    start_call("words")
+    _ = send("bo", "PACE 60")
+    _ = send("ann", "TYPE one seventeen two\nSEND")
+    expect heard("bo") == ["TEXT one "]
+    wait(3s)
+    expect heard("bo") == []
+    wait(1s)
+    expect heard("bo") == ["TEXT seventeen "]
+    wait(8s)
+    expect heard("bo") == []
+    wait(2s)
+    expect heard("bo") == ["TEXT two", "END 1"]
+  })
+}
+
+test "a slow reader is spared text that was changed before they reached it" {
+  with_server(() => {
+    start_call("words")
+    _ = send("bo", "PACE 60")
+    _ = send("ann", "TYPE take ten now \nBACKWORD\nBACKWORD\nBACKWORD\nTYPE skip \nSEND")
+    wait(6s)
+    expect heard("bo") == ["TEXT take ", "FIX take \tskip ", "END 1"]
+  })
+}
+
+test "a slow pace delays no notice, and a new pace applies at once" {
+  with_server(() => {
+    start_call("words")
+    _ = send("bo", "PACE 1")
+    _ = send("ann", "TYPE one two \nHOLD")
+    expect receive("bo").has("TURN wait")
+    expect send("bo", "PACE 0") == ["OK", "TEXT two "]
+  })
+}
+
+test "text keeps coming to a caller who is partway through a line" {
+  with_server(() => {
+    start_call("words")
+    _ = exchange("bo", "PACE 60\nTYPE h")
+    _ = send("ann", "TYPE one two ")
+    wait(5s)
+    expect heard("bo") == ["TEXT one ", "TEXT two "]
+    expect send("bo", "i") == ["OK", "DRAFT hi"]
   })
 }

@@ -2,4 +2,11 @@
 
 pub type Mode = keys | words | sentences
 
-pub data Preferences { mode: Mode = :words }
+// In characters a minute. 0 means that text comes as soon as it's ready.
+pub type Pace = Size
+
+pub data Preferences { mode: Mode = :words, pace: Pace = 0 }
+
+pub fn reading_time(characters: Size, pace: Pace) -> Duration {
+  if pace == 0 { 0s } else { 1m * characters / pace }
+}

@@ -1,10 +1,11 @@
 // Parses the lines that a caller sends.
 import ./drafts
-import ./preferences { Mode }
+import ./preferences { Mode, Pace }
 import ./refusal { Refusal }
 
 pub type Request =
   | set_mode(Mode)
+  | set_pace(Pace)
   | call(partner: Text)
   | edit_draft(drafts.Edit)
   | send
@@ -23,6 +24,7 @@ pub fn parse(line: [u8]) -> Request {
   argument = rest else ""
   match verb.upper_ascii() {
     "MODE" => :set_mode(Mode.from_name(argument.lower_ascii()) else fail Refusal.bad_argument)
+    "PACE" => :set_pace(parse_number(argument))
     "CALL" => :call(parse_text(argument))
     "TYPE" => :edit_draft(:add(parse_text(argument)))
     "BACK" => :edit_draft(:back(if argument.is_blank() { 1 } else { parse_number(argument) }))

@@ -15,7 +15,8 @@ pub data View { preferences: Preferences, call: feed.View? }
 pub fn Session.new(name: Str) -> Session { Session { name } }
 
 pub fn Session.welcome(self, state: State) -> Text {
-  "WELCOME {state.preferences_of(@name).mode.name} {@name}\n"
+  Preferences { mode, pace } = state.preferences_of(@name)
+  "WELCOME {mode.name} {pace} {@name}\n"
 }
 
 // Returns the change that a request makes to the saved state, if it makes one.
@@ -27,6 +28,7 @@ pub fn Session.accept(
 ) -> Command? {
   match request {
     :set_mode(mode) => :set_mode(@name, mode)
+    :set_pace(pace) => :set_pace(@name, pace)
     :call(partner) => {
       if partner == @name or not is_caller(partner) { fail Refusal.no_such_caller }
       @feed = Feed(state, Seat.of(@name, partner))
@@ -50,7 +52,12 @@ pub fn Session.view(self, state: State) -> View {
 }
 
 // Returns the lines that bring the caller up to date.
-pub fn Session.catch_up(edit self, view: View) -> Text {
+pub fn Session.catch_up(edit self, view: View, now: MonotonicTime) -> Text {
   edit open = @feed else return ""
-  open.catch_up(view.call else panic("the view is of this session"), view.preferences)
+  open.catch_up(view.call else panic("the view is of this session"), view.preferences, now)
+}
+
+// If the caller's pace allows no more text at `now`, returns when it next will.
+pub fn Session.paused_until(self, view: View, now: MonotonicTime) -> MonotonicTime? {
+  (try @feed).paused_until(view.preferences.pace, now)
 }

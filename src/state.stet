@@ -3,7 +3,7 @@ import server/saved_state
 import server/store
 import ./calls { Call, CallKey, Seat, Side, Turn }
 import ./drafts { Draft }
-import ./preferences { Mode, Preferences }
+import ./preferences { Mode, Pace, Preferences }
 import ./refusal { Refusal }
 
 pub const max_kept_messages = 1_000  // in one call
@@ -46,6 +46,10 @@ pub fn State.preferences_of(self, name: Str) -> Preferences {
 
 pub fn State.set_mode(edit self, name: Str, mode: Mode) {
   @preferences.put(name, Preferences { ..@preferences_of(name), mode })
+}
+
+pub fn State.set_pace(edit self, name: Str, pace: Pace) {
+  @preferences.put(name, Preferences { ..@preferences_of(name), pace })
 }
 
 // ## Calls

@@ -39,14 +39,31 @@ pub fn handle_connection(edit connection: listener.Connection, tokens: config.To
 fn converse(edit connection: listener.Connection, edit session: Session, tokens: config.Tokens) {
   loop {
     view = session.view(database.state())
-    connection.send(session.catch_up(view))
+    now = Clock.monotonic()
+    connection.send(session.catch_up(view, now))
     connection.mark_idle()
 
     news = database.watch(state => session.view(state) != view)
-    line = connection.read_line_or(max_line_size, news.key, () => news.is_due()) else continue
+    timeout = session.paused_until(view, now).map(end => end - Clock.monotonic()) else forever
+    if connection.wait_for_more_input_or(news.key, timeout, () => news.is_due()) is not :input {
+      continue
+    }
+
+    line = take_line(edit connection) else continue
     reply = respond(edit session, line, tokens) catch Refusal(reason) { "ERR {reason.name}" }
     connection.send("{reply}\n")
   }
+}
+
+// Returns the next line if all of it has arrived. It never waits for the rest, since text has to
+// keep flowing to a caller who is partway through a line.
+fn take_line(edit connection: listener.Connection) -> List<u8>? {
+  (start, rest) = connection.buffered().cut('\n')
+  if start.size > max_line_size { fail listener.EndReason.too_long }
+  if rest is none { return none }
+  line = copy (start.strip_suffix("\r") else start)
+  connection.skip(start.size + 1)
+  line
 }
 
 // Returns the caller's name, or tells them why they can't come in.
