@@ -25,6 +25,10 @@ pub fn Seat.of(name: Str, partner: Str) -> Seat {
   }
 }
 
+pub fn Seat.name(self) -> Str {
+  if @side is :first { @key.0 } else { @key.1 }
+}
+
 pub data Party {
   draft: Draft = "",
   confirmed: Size = 0,  // This side has every message up to this number.

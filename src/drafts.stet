@@ -1,5 +1,6 @@
 // The message that a caller is composing, and the edits that they can make to it.
 import unicode
+import ./abbreviations { Expansion }
 import ./refusal { Refusal }
 import ./units
 
@@ -7,15 +8,30 @@ pub const max_message_size = 4_096
 
 pub type Draft = Text where it.size <= max_message_size
 
-pub type Edit = add(Text) | back(count: Size) | back_word | clear
+pub type Edit = add(Text) | add_verbatim(Text) | back(count: Size) | back_word | clear
 
-pub fn edited(draft: Draft, change: Edit) -> Draft {
+pub fn edited(draft: Draft, change: Edit, look_up: fn(Str) -> Expansion?) -> Draft {
   match change {
-    :add(text) => Draft.of(draft + text) else fail Refusal.too_long
+    :add(typed) => with_typing(draft, typed, look_up)
+    :add_verbatim(text) => Draft.of(draft + text) else fail Refusal.too_long
     :back(count) => without_last_characters(draft, count)
     :back_word => without_last_word(draft)
     :clear => ""
   }
+}
+
+// Returns the message that a draft becomes when it's sent, which finishes its last word.
+pub fn finished(draft: Draft, look_up: fn(Str) -> Expansion?) -> Draft {
+  if unicode.trim(draft).is_empty() { fail Refusal.empty }
+  var text: Text = draft
+  abbreviations.expand_last_word(edit text, look_up)
+  Draft.of(text) else fail Refusal.too_long
+}
+
+fn with_typing(draft: Draft, typed: Str, look_up: fn(Str) -> Expansion?) -> Draft {
+  var text: Text = draft
+  abbreviations.type_into(edit text, typed, look_up)
+  Draft.of(text) else fail Refusal.too_long
 }
 
 fn without_last_characters(draft: Draft, count: Size) -> Draft {

@@ -350,3 +350,38 @@ test "text keeps coming to a caller who is partway through a line" {
     expect send("bo", "i") == ["OK", "DRAFT hi"]
   })
 }
+
+// ## Abbreviations
+
+test "a reader of words gets only the expansion, and a reader of keys a correction" {
+  with_server(() => {
+    start_call("words")
+    _ = send("ann", "DEFINE u you\nTYPE u")
+    expect send("ann", "TYPE  ") == ["OK", "DRAFT you "]
+    expect send("bo", "MODE keys") == ["TEXT you ", "OK"]
+
+    _ = send("ann", "TYPE u")
+    expect heard("bo") == ["TEXT u"]
+    expect spoken(send("ann", "SEND")) == ["SAID 1 you you"]
+    expect heard("bo") == ["FIX u\ty", "TEXT o", "TEXT u", "END 1"]
+  })
+}
+
+test "abbreviations are personal, and can be listed, avoided and forgotten" {
+  with_server(() => {
+    start_call("sentences")
+    expect send("bo", "DEFINE u you\nDEFINE gp my doctor\nDEFINE x\nLIST")
+      == ["OK", "OK", "ERR bad_argument", "DEFINED gp my doctor", "DEFINED u you", "OK"]
+    expect send("ann", "LIST\nTYPE u ") == ["OK", "OK", "DRAFT u "]
+    expect send("bo", "VERBATIM u \nFORGET gp\nTYPE gp u ").last() == "DRAFT u gp you "
+  })
+}
+
+test "a very long word can be typed" {
+  with_server(() => {
+    _ = join("ann", "bo")
+    word = "a".repeat(4_095)
+    expect send("ann", "TYPE {word} \nTYPE b") == ["OK", "DRAFT {word} ", "ERR too_long"]
+    expect send("ann", "CLEAR\nTYPE {"b".repeat(8_185)} ").last() == "ERR too_long"
+  })
+}

@@ -1,4 +1,6 @@
 // Parses the lines that a caller sends.
+import unicode
+import ./abbreviations { Expansion, Short }
 import ./drafts
 import ./preferences { Mode, Pace }
 import ./refusal { Refusal }
@@ -6,6 +8,9 @@ import ./refusal { Refusal }
 pub type Request =
   | set_mode(Mode)
   | set_pace(Pace)
+  | define(Short, Expansion)
+  | forget(Short)
+  | list_abbreviations
   | call(partner: Text)
   | edit_draft(drafts.Edit)
   | send
@@ -25,8 +30,12 @@ pub fn parse(line: [u8]) -> Request {
   match verb.upper_ascii() {
     "MODE" => :set_mode(Mode.from_name(argument.lower_ascii()) else fail Refusal.bad_argument)
     "PACE" => :set_pace(parse_number(argument))
+    "DEFINE" => parse_definition(parse_text(argument))
+    "FORGET" => :forget(parse_short(parse_text(argument)))
+    "LIST" => alone(:list_abbreviations, argument)
     "CALL" => :call(parse_text(argument))
     "TYPE" => :edit_draft(:add(parse_text(argument)))
+    "VERBATIM" => :edit_draft(:add_verbatim(parse_text(argument)))
     "BACK" => :edit_draft(:back(if argument.is_blank() { 1 } else { parse_number(argument) }))
     "BACKWORD" => alone(:edit_draft(:back_word), argument)
     "CLEAR" => alone(:edit_draft(:clear), argument)
@@ -41,6 +50,18 @@ pub fn parse(line: [u8]) -> Request {
 fn alone(take request: Request, argument: Str) -> Request {
   if not argument.is_blank() { fail Refusal.bad_argument }
   request
+}
+
+fn parse_definition(argument: Str) -> Request {
+  (short, rest) = argument.cut(' ')
+  expansion = unicode.trim(rest else "")
+  if expansion.is_empty() { fail Refusal.bad_argument }
+  :define(parse_short(short), Expansion.of(expansion) else fail Refusal.too_long)
+}
+
+fn parse_short(word: Str) -> Short {
+  if word.is_empty() or not abbreviations.is_valid_short(word) { fail Refusal.bad_argument }
+  Short.of(word) else fail Refusal.too_long
 }
 
 fn parse_number(argument: Str) -> Size {

@@ -4,7 +4,7 @@ pub type Refusal =
   | bad_argument    // What follows the command's name isn't what it takes.
   | no_such_caller  // CALL named a stranger, or the caller themselves.
   | no_call         // The command needs a CALL first.
-  | too_long        // The draft would be over its limit.
+  | too_long        // The draft or the abbreviation would be over its limit.
   | empty           // There's nothing to send.
   | not_delivered   // GOT named a message that this connection hasn't been given.
-  | full            // The call has too many messages that aren't confirmed.
+  | full            // There are too many abbreviations, or unconfirmed messages.

@@ -19,28 +19,37 @@ pub fn Session.welcome(self, state: State) -> Text {
   "WELCOME {mode.name} {pace} {@name}\n"
 }
 
-// Returns the change that a request makes to the saved state, if it makes one.
+// What a request calls for: a reply now, or a change to the saved state, which then gives the
+// reply.
+pub type Action = reply(Text) | save(Command)
+
 pub fn Session.accept(
   edit self,
   state: State,
   request: Request,
   is_caller: fn(Str) -> Bool,
-) -> Command? {
+) -> Action {
   match request {
-    :set_mode(mode) => :set_mode(@name, mode)
-    :set_pace(pace) => :set_pace(@name, pace)
+    :set_mode(mode) => :save(:set_mode(@name, mode))
+    :set_pace(pace) => :save(:set_pace(@name, pace))
+    :define(short, expansion) => :save(:define(@name, short, expansion))
+    :forget(short) => :save(:forget(@name, short))
+    :list_abbreviations => {
+      lines = state.abbreviations_of(@name).map(((short, long)) => "DEFINED {short} {long}\n")
+      :reply("{lines.join("")}OK")
+    }
     :call(partner) => {
       if partner == @name or not is_caller(partner) { fail Refusal.no_such_caller }
       @feed = Feed(state, Seat.of(@name, partner))
-      none
+      :reply("OK")
     }
-    :edit_draft(change) => :edit_draft(@open_feed().seat, change)
-    :send => :send(@open_feed().seat)
-    :hold => :hold(@open_feed().seat)
-    :release => :release(@open_feed().seat)
+    :edit_draft(change) => :save(:edit_draft(@open_feed().seat, change))
+    :send => :save(:send(@open_feed().seat))
+    :hold => :save(:hold(@open_feed().seat))
+    :release => :save(:release(@open_feed().seat))
     :confirm(number) => {
       if number > @open_feed().delivered { fail Refusal.not_delivered }
-      :confirm(@open_feed().seat, number)
+      :save(:confirm(@open_feed().seat, number))
     }
   }
 }

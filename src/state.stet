@@ -1,6 +1,7 @@
 // What's saved, and the rules that every change to it has to follow.
 import server/saved_state
 import server/store
+import ./abbreviations { Expansion, Short, max_abbreviations }
 import ./calls { Call, CallKey, Seat, Side, Turn }
 import ./drafts { Draft }
 import ./preferences { Mode, Pace, Preferences }
@@ -17,6 +18,7 @@ fn message_key(key: CallKey, number: Int) -> MessageKey { (key.0, key.1, number)
 
 pub type State {
   preferences: store.Table<Text, Preferences> = store.Table(),
+  expansions: store.Table<(Text, Text), Expansion> = store.Table(),  // by owner and short form
   calls: store.Table<CallKey, Call> = store.Table(),
   messages: store.Table<MessageKey, Message> = store.Table(),
 }
@@ -51,6 +53,22 @@ pub fn State.set_mode(edit self, name: Str, mode: Mode) {
 pub fn State.set_pace(edit self, name: Str, pace: Pace) {
   @preferences.put(name, Preferences { ..@preferences_of(name), pace })
 }
+
+// ## Abbreviations
+
+pub fn State.expansion(self, name: Str, short: Str) -> Expansion? { @expansions.get((name, short)) }
+
+pub fn State.abbreviations_of(self, name: Str) -> List<(Text, Expansion)> {
+  @expansions.all().under(name).to_list().map(((key, expansion)) => (key.1, expansion))
+}
+
+pub fn State.define(edit self, name: Str, short: Short, expansion: Expansion) {
+  is_new = not @expansions.has((name, short))
+  if is_new and @expansions.count_under(name) >= max_abbreviations { fail Refusal.full }
+  @expansions.put((name, short), expansion)
+}
+
+pub fn State.forget(edit self, name: Str, short: Short) { @expansions.remove((name, short)) }
 
 // ## Calls
 

@@ -44,3 +44,11 @@ test "held replies can't stop the holder from sending, and turns don't get aroun
   state.ask_for_turn(ann)
   expect state.send(ann, "again") fails :full
 }
+
+test "someone with a full list of abbreviations can still change one" {
+  var state = State {}
+  for i in 0..max_abbreviations { state.define("ann", "a{i}", "word") }
+  expect state.define("ann", "new", "word") fails :full
+  expect state.define("ann", "a0", "other") succeeds
+  expect state.define("anna", "new", "word") succeeds
+}

@@ -85,12 +85,13 @@ fn sign_in(edit connection: listener.Connection, tokens: config.Tokens) -> Text?
 }
 
 fn respond(edit session: Session, line: [u8], tokens: config.Tokens) -> Text {
-  request = protocol.parse(line)
-  command = session.accept(database.state(), request, name => tokens.has(name)) else return "OK"
-  database.change(rules.no_caller(), (state, tx) => {
-    if command is :confirm(_, _) { tx.allow_when_full() }  // That's how room is made.
-    commands.run(edit state, command)
-  })
+  match session.accept(database.state(), protocol.parse(line), name => tokens.has(name)) {
+    :reply(text) => text
+    :save(command) => database.change(rules.no_caller(), (state, tx) => {
+      if command is :confirm(_, _) { tx.allow_when_full() }  // That's how room is made.
+      commands.run(edit state, command)
+    })
+  }
 }
 
 // The listener calls this whenever a connection ends, unless handle_connection returned normally.

@@ -1,0 +1,54 @@
+// Expands a caller's own abbreviations, each as its word is finished.
+import unicode
+import ./units
+
+pub const max_abbreviations = 1_000  // for one caller
+
+pub type Short = Text where 1 <= it.size <= 64
+pub type Expansion = Text where 1 <= it.size <= 1_024
+
+// Only these may stand around an abbreviation, so "u" is left alone in "u-turn", "@u" and "menu".
+const opening_marks = "\"'([“‘«¿¡「『（"
+const closing_marks = "\"')]”’»」』）.,!?;:…"
+
+// Whether this could be typed as one word, and so could ever be expanded.
+pub fn is_valid_short(short: Str) -> Bool {
+  not short.chars.any(c => units.ends_word(c)) and split_marks(short).1 == short
+}
+
+// Adds typed text to a draft. An expansion isn't searched for more abbreviations.
+pub fn type_into(edit draft: Text, typed: Str, look_up: fn(Str) -> Expansion?) {
+  for c in typed.chars {
+    if units.ends_word(c) { expand_last_word(edit draft, look_up) }
+    draft.push_char(c)
+  }
+}
+
+pub fn expand_last_word(edit draft: Text, look_up: fn(Str) -> Expansion?) {
+  word = units.last_word(draft)
+  (opening, short, closing) = split_marks(word)
+  expansion = expansion_of(short, look_up) else return
+  replacement = "{opening}{expansion}{closing}"
+  start = draft.size - word.size
+  draft.truncate(start)
+  draft.add(replacement)
+}
+
+fn split_marks(word: Str) -> (Str, Str, Str) {
+  (opening, rest) = unicode.split_prefix_where(word, c => units.is_among(c, opening_marks))
+  (middle, closing) = unicode.split_suffix_where(rest, c => units.is_among(c, closing_marks))
+  (opening, middle, closing)
+}
+
+// A capital at the start carries over, so "Brb" gives "Be right back". "BRB" is a different word.
+fn expansion_of(short: Str, look_up: fn(Str) -> Expansion?) -> Text? {
+  if Short.of(short) is none { return none }
+  if look_up(short) is some(expansion) { return expansion }
+  expansion = try look_up(with_first_letter(short, unicode.lower_char))
+  with_first_letter(expansion, unicode.title_char)
+}
+
+fn with_first_letter(text: Str, change: fn(Char) -> Char) -> Text {
+  (first, size) = text.decode_char(0) else return text
+  "{change(first)}{text[size..]}"
+}
