@@ -15,8 +15,11 @@ pub type Next =
   | their_draft(Text)
   | held  // The reader has the turn, so the other person's typing waits.
 
+// `typing` lets a reader of sentences know that one is on its way, however long it takes.
+pub type Partner = away | here | typing
+
 // All that a feed needs from the saved state. While that's unchanged, the feed has no news.
-pub data View { draft: Text, turn: Turn, next: Next }
+pub data View { draft: Text, turn: Turn, partner: Partner, next: Next }
 
 data LastPiece { sent_at: MonotonicTime, characters: Size }
 
@@ -25,8 +28,7 @@ pub type Feed {
   pub readonly delivered: Size,  // the number of the last message that was delivered whole
   shown: Text = "",              // what the reader has so far of the other person's next message
   last_piece: LastPiece? = none,
-  told_draft: Text? = none,
-  told_turn: Turn? = none,
+  told: List<Text> = [],  // the notices that stand
 }
 
 // What was written to an earlier connection may never have arrived, so a feed starts after the last
@@ -35,27 +37,32 @@ pub fn Feed.new(state: State, seat: Seat) -> Feed {
   Feed { seat, delivered: state.call(seat.key).party(seat.side).confirmed }
 }
 
-pub fn Feed.view(self, state: State) -> View {
+pub fn Feed.view(self, state: State, is_partner_here: Bool) -> View {
   call = state.call(@seat.key)
   turn = call.turn(@seat.side)
+  their_draft = call.party(@seat.side.other()).draft
   next: Next = match state.message_after(@seat.key, @delivered) {
     some((number, message)) if message.author == @seat.side => :own_message(number, message.text)
     some((number, message)) => :their_message(number, message.text)
     none if turn is :yours => :held
-    none => :their_draft(call.party(@seat.side.other()).draft)
+    none => :their_draft(their_draft)
   }
 
-  View { draft: call.party(@seat.side).draft, turn, next }
+  is_typing = turn is not :yours and not their_draft.is_empty()
+  partner: Partner = if not is_partner_here { :away } else if is_typing { :typing } else { :here }
+  View { draft: call.party(@seat.side).draft, turn, partner, next }
 }
 
 // Returns the lines that are due, as far as the end of one message. Only the other person's text is
 // paced, so a slow reader still hears at once that they should wait.
 pub fn Feed.catch_up(edit self, view: View, preferences: Preferences, now: MonotonicTime) -> Text {
-  var output = ""
-  if @told_draft != view.draft { output.add("DRAFT {view.draft}\n") }
-  if @told_turn != view.turn { output.add("TURN {view.turn.name}\n") }
-  @told_draft = view.draft
-  @told_turn = view.turn
+  notices: List<Text> = [
+    "DRAFT {view.draft}\n",
+    "TURN {view.turn.name}\n",
+    "PARTNER {view.partner.name}\n",
+  ]
+  var output = notices.filter(notice => not @told.has(notice)).join("")
+  @told = notices
 
   match view.next {
     :own_message(number, text) => {

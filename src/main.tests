@@ -109,8 +109,7 @@ test "a draft needs a call to someone else who has a token" {
 
 test "each edit is echoed, and each side of each call has its own draft" {
   with_server(() => {
-    _ = join("ann", "bo")
-    _ = join("bo", "ann")
+    start_call("words")
     expect send("ann", "TYPE hi\nTYPE  \nTYPE thex\nBACK")
       == ["OK", "DRAFT hi", "OK", "DRAFT hi ", "OK", "DRAFT hi thex", "OK", "DRAFT hi the"]
 
@@ -251,7 +250,7 @@ test "replies are held while someone has the turn, and follow their message" {
     expect send("ann", "GOT 2") == ["ERR not_delivered"]
 
     expect spoken(send("ann", "SEND")) == ["SAID 1 I want", "TEXT tea?", "END 2", "TEXT or "]
-    expect receive("bo") == ["TURN open", "TEXT want", "END 1", "SAID 2 tea?"]
+    expect receive("bo") == ["TURN open", "PARTNER here", "TEXT want", "END 1", "SAID 2 tea?"]
   })
 }
 
@@ -358,7 +357,7 @@ test "a reader of words gets only the expansion, and a reader of keys a correcti
     start_call("words")
     _ = send("ann", "DEFINE u you\nTYPE u")
     expect send("ann", "TYPE  ") == ["OK", "DRAFT you "]
-    expect send("bo", "MODE keys") == ["TEXT you ", "OK"]
+    expect send("bo", "MODE keys") == ["PARTNER typing", "TEXT you ", "OK"]
 
     _ = send("ann", "TYPE u")
     expect heard("bo") == ["TEXT u"]
@@ -383,5 +382,35 @@ test "a very long word can be typed" {
     word = "a".repeat(4_095)
     expect send("ann", "TYPE {word} \nTYPE b") == ["OK", "DRAFT {word} ", "ERR too_long"]
     expect send("ann", "CLEAR\nTYPE {"b".repeat(8_185)} ").last() == "ERR too_long"
+  })
+}
+
+// ## Presence
+
+test "a caller is told when the other person comes, types and goes" {
+  with_server(() => {
+    expect join("bo", "ann") == ["OK", "DRAFT ", "TURN open", "PARTNER away"]
+    expect join("ann", "bo").has("PARTNER here")
+    expect receive("bo") == ["PARTNER here"]
+    _ = send("ann", "TYPE h")
+    expect receive("bo") == ["PARTNER typing"]
+    _ = send("ann", "CALL cy")
+    expect receive("bo") == ["PARTNER away"]
+    _ = send("ann", "CALL bo")
+    expect receive("bo") == ["PARTNER typing"]
+    close("ann")
+    expect receive("bo") == ["PARTNER away"]
+  })
+}
+
+test "a new connection takes over from an old one, whose end then changes nothing" {
+  with_server(() => {
+    start_call("words")
+    _ = send("ann", "HOLD\nTYPE I")
+    _ = sign_in("tablet", "ann")
+    expect send("tablet", "CALL bo") == ["OK", "DRAFT I", "TURN yours", "PARTNER here"]
+    expect receive("ann") == ["BYE replaced"]
+    wait(10s)
+    expect receive("bo").last() == "PARTNER typing"
   })
 }

@@ -19,9 +19,11 @@ pub fn Session.welcome(self, state: State) -> Text {
   "WELCOME {mode.name} {pace} {@name}\n"
 }
 
-// What a request calls for: a reply now, or a change to the saved state, which then gives the
-// reply.
-pub type Action = reply(Text) | save(Command)
+// What a request calls for.
+pub type Action =
+  | reply(Text)
+  | save(Command)  // The change gives the reply.
+  | opened_call(partner: Text)
 
 pub fn Session.accept(
   edit self,
@@ -41,7 +43,7 @@ pub fn Session.accept(
     :call(partner) => {
       if partner == @name or not is_caller(partner) { fail Refusal.no_such_caller }
       @feed = Feed(state, Seat.of(@name, partner))
-      :reply("OK")
+      :opened_call(partner)
     }
     :edit_draft(change) => :save(:edit_draft(@open_feed().seat, change))
     :send => :save(:send(@open_feed().seat))
@@ -56,8 +58,11 @@ pub fn Session.accept(
 
 fn Session.open_feed(self) -> Feed { @feed else fail Refusal.no_call }
 
-pub fn Session.view(self, state: State) -> View {
-  View { preferences: state.preferences_of(@name), call: @feed.map(open => open.view(state)) }
+pub fn Session.view(self, state: State, is_partner_here: Bool) -> View {
+  View {
+    preferences: state.preferences_of(@name),
+    call: @feed.map(open => open.view(state, is_partner_here)),
+  }
 }
 
 // Returns the lines that bring the caller up to date.

@@ -6,6 +6,7 @@ import server/config
 import server/listener
 import server/rules
 import ./commands
+import ./presence { Presence, Ticket }
 import ./protocol
 import ./refusal { Refusal }
 import ./session { Session }
@@ -27,30 +28,48 @@ pub fn handle_connection(edit connection: listener.Connection, tokens: config.To
   connection.idle_timeout = forever
   connection.read_timeout = forever
 
+  ticket = Presence.enter(name)
   var session = Session(name)
   connection.send(session.welcome(database.state()))
-  converse(edit connection, edit session, tokens) catch error.Error(failure) {
+  converse(edit connection, edit session, ticket, tokens) catch error.Error(failure) {
     // The change may have been saved or not, so the requests that follow it mustn't run.
     Log.line("the store failed: {failure}")
     connection.send("BYE down\n")
   }
 }
 
-fn converse(edit connection: listener.Connection, edit session: Session, tokens: config.Tokens) {
+fn converse(
+  edit connection: listener.Connection,
+  edit session: Session,
+  ticket: Ticket,
+  tokens: config.Tokens,
+) {
   loop {
-    view = session.view(database.state())
+    standing = Presence.standing(ticket.name, ticket.id)
+    if standing is :replaced { return connection.send("BYE replaced\n") }
+
+    view = session.view(database.state(), standing is :with_partner)
     now = Clock.monotonic()
     connection.send(session.catch_up(view, now))
     connection.mark_idle()
 
-    news = database.watch(state => session.view(state) != view)
+    // Wait for a request, a save that matters here, a change of presence, or the end of a pause.
+    news = database.watch(state => session.view(state, standing is :with_partner) != view)
+    Presence.set_waker(ticket.name, ticket.id, news.key)
     timeout = session.paused_until(view, now).map(end => end - Clock.monotonic()) else forever
-    if connection.wait_for_more_input_or(news.key, timeout, () => news.is_due()) is not :input {
-      continue
+    cause = connection.wait_for_more_input_or(
+      news.key,
+      timeout,
+      () => news.is_due() or Presence.standing(ticket.name, ticket.id) != standing,
+    )
+
+    // A connection that was replaced during the wait mustn't act on its late input.
+    if cause is not :input or Presence.standing(ticket.name, ticket.id) is :replaced { continue }
+    line = take_line(edit connection) else continue
+    reply = respond(edit session, ticket, line, tokens) catch Refusal(reason) {
+      "ERR {reason.name}"
     }
 
-    line = take_line(edit connection) else continue
-    reply = respond(edit session, line, tokens) catch Refusal(reason) { "ERR {reason.name}" }
     connection.send("{reply}\n")
   }
 }
@@ -84,9 +103,13 @@ fn sign_in(edit connection: listener.Connection, tokens: config.Tokens) -> Text?
   none
 }
 
-fn respond(edit session: Session, line: [u8], tokens: config.Tokens) -> Text {
+fn respond(edit session: Session, ticket: Ticket, line: [u8], tokens: config.Tokens) -> Text {
   match session.accept(database.state(), protocol.parse(line), name => tokens.has(name)) {
     :reply(text) => text
+    :opened_call(partner) => {
+      Presence.open_call(ticket.name, ticket.id, partner)
+      "OK"
+    }
     :save(command) => database.change(rules.no_caller(), (state, tx) => {
       if command is :confirm(_, _) { tx.allow_when_full() }  // That's how room is made.
       commands.run(edit state, command)

@@ -1,0 +1,62 @@
+// Who is connected, and which call they have open. None of this is saved.
+import tasks
+
+pub shared port Presence = Lines { enter, leave, open_call, set_waker, standing }
+
+// `waker` is what the connection's task is now waiting on.
+data Line { id: Int, partner: Text? = none, waker: tasks.Notify? = none }
+
+// Each caller has one line, which belongs to their newest connection.
+pub type Lines { by_name: Map<Text, Line> = Map(), last_id: Int = 0 }
+
+pub fn Lines.new() -> Lines { Lines {} }
+
+// A connection's claim on its caller's line. However the connection ends, the cleanup runs.
+pub unique type Ticket { pub readonly name: Text, pub readonly id: Int }
+  cleanup Presence.leave(name, id)
+
+pub type Standing = replaced | alone | with_partner
+
+// Takes the line over from any earlier connection, which may be dead without anyone knowing yet.
+pub fn Lines.enter(edit self, name: Str) -> Ticket {
+  @wake_line_and_partner(name)
+  @last_id +%= 1
+  @by_name[name] = Line { id: @last_id }
+  Ticket { name, id: @last_id }
+}
+
+pub fn Lines.leave(edit self, name: Str, id: Int) {
+  if not @is_newest(name, id) { return }
+  @wake_line_and_partner(name)
+  @by_name.swap_remove(name)
+}
+
+pub fn Lines.open_call(edit self, name: Str, id: Int, partner: Str) {
+  if not @is_newest(name, id) { return }
+  @wake_line_and_partner(name)
+  if edit @by_name.get(name) is some(line) { line.partner = partner }
+  @wake(partner)
+}
+
+pub fn Lines.set_waker(edit self, name: Str, id: Int, waker: tasks.Notify) {
+  if edit @by_name.get(name) is some(line) and line.id == id { line.waker = waker }
+}
+
+pub fn Lines.standing(self, name: Str, id: Int) -> Standing {
+  if not @is_newest(name, id) { return :replaced }
+  partner = @partner_of(name) else return :alone
+  if @partner_of(partner) == name { :with_partner } else { :alone }
+}
+
+fn Lines.is_newest(self, name: Str, id: Int) -> Bool { @by_name.get(name)?.id == id }
+
+fn Lines.partner_of(self, name: Str) -> Text? { (try @by_name.get(name)).partner }
+
+fn Lines.wake_line_and_partner(self, name: Str) {
+  @wake(name)
+  if @partner_of(name) is some(partner) { @wake(partner) }
+}
+
+fn Lines.wake(self, name: Str) {
+  if @by_name.get(name) is some(line) and line.waker is some(waker) { waker.wake_all() }
+}
