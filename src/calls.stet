@@ -31,6 +31,7 @@ pub fn Seat.name(self) -> Str {
 
 pub data Party {
   draft: Draft = "",
+  last_sent: Size = 0,  // the number of this side's latest message
   confirmed: Size = 0,  // This side has every message up to this number.
 }
 
@@ -114,6 +115,7 @@ pub fn Call.send(edit self, side: Side) -> Size {
   }
 
   @party(side).draft = ""
+  @party(side).last_sent = number
   @release(side)
   number
 }
@@ -124,3 +126,11 @@ pub fn Call.confirm(edit self, side: Side, number: Size) {
 
 // Nobody needs the messages up to this number any more.
 pub fn Call.confirmed_by_both(self) -> Size { min(@first.confirmed, @second.confirmed) }
+
+// Whether the other side is composing, or has sent something that this side hasn't confirmed.
+pub fn Call.has_news_for(self, side: Side) -> Bool {
+  other = @party(side.other())
+  not other.draft.is_empty()
+    or @turn(side.other()) is :yours
+    or other.last_sent > @party(side).confirmed
+}

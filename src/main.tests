@@ -414,3 +414,40 @@ test "a new connection takes over from an old one, whose end then changes nothin
     expect receive("bo").last() == "PARTNER typing"
   })
 }
+
+// ## Ringing
+
+test "a caller is told once of each other person who writes to them, until they've confirmed it" {
+  with_server(() => {
+    _ = sign_in("bo", "bo")
+    _ = join("ann", "bo")
+    _ = send("ann", "TYPE h\nTYPE i\nSEND")
+    expect receive("bo") == ["RING ann"]
+
+    expect sign_in("tablet", "bo") == ["WELCOME words 0 bo", "RING ann"]
+    _ = send("tablet", "CALL ann")
+    _ = send("tablet", "GOT 1")
+    expect sign_in("phone", "bo") == ["WELCOME words 0 bo"]
+  })
+}
+
+test "a ring waits until the turn is over" {
+  with_server(() => {
+    start_call("words")
+    _ = send("ann", "HOLD")
+    _ = join("cy", "ann")
+    _ = send("cy", "HOLD")
+    expect receive("ann") == []
+    expect send("ann", "RELEASE") == ["OK", "TURN open", "RING cy"]
+  })
+}
+
+test "a reply can be read after its writer's token is withdrawn" {
+  with_server(() => {
+    _ = join("cy", "ann")
+    _ = send("cy", "TYPE bye\nSEND")
+    send_sigterm()
+    start(["TOKENS=ann:{token("ann")}"])
+    expect spoken(join("ann", "cy")) == ["TEXT bye", "END 1"]
+  })
+}

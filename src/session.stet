@@ -7,10 +7,10 @@ import ./protocol { Request }
 import ./refusal { Refusal }
 import ./state { State }
 
-pub type Session { pub readonly name: Text, feed: Feed? = none }
+pub type Session { pub readonly name: Text, feed: Feed? = none, announced: Set<Text> = Set() }
 
 // All that a session needs from the saved state.
-pub data View { preferences: Preferences, call: feed.View? }
+pub data View { preferences: Preferences, call: feed.View?, other_callers: List<Text> }
 
 pub fn Session.new(name: Str) -> Session { Session { name } }
 
@@ -41,7 +41,9 @@ pub fn Session.accept(
       :reply("{lines.join("")}OK")
     }
     :call(partner) => {
-      if partner == @name or not is_caller(partner) { fail Refusal.no_such_caller }
+      // What someone wrote can still be read after their token is withdrawn.
+      is_known = is_caller(partner) or state.callers_of(@name).has(partner)
+      if partner == @name or not is_known { fail Refusal.no_such_caller }
       @feed = Feed(state, Seat.of(@name, partner))
       :opened_call(partner)
     }
@@ -62,13 +64,27 @@ pub fn Session.view(self, state: State, is_partner_here: Bool) -> View {
   View {
     preferences: state.preferences_of(@name),
     call: @feed.map(open => open.view(state, is_partner_here)),
+    other_callers: state.callers_of(@name).filter(caller => @feed?.seat != Seat.of(@name, caller)),
   }
 }
 
 // Returns the lines that bring the caller up to date.
 pub fn Session.catch_up(edit self, view: View, now: MonotonicTime) -> Text {
-  edit open = @feed else return ""
-  open.catch_up(view.call else panic("the view is of this session"), view.preferences, now)
+  var output = ""
+  if edit @feed is some(open) {
+    call = view.call else panic("the view is of this session")
+    output = open.catch_up(call, view.preferences, now)
+
+    // Someone who has the turn isn't interrupted by other calls either.
+    if call.turn is :yours { return output }
+  }
+
+  for caller in view.other_callers {
+    if not @announced.has(caller) { output.add("RING {caller}\n") }
+  }
+
+  @announced = Set.of(view.other_callers)
+  output
 }
 
 // If the caller's pace allows no more text at `now`, returns when it next will.

@@ -16,10 +16,20 @@ type MessageKey = (Text, Text, Int)
 
 fn message_key(key: CallKey, number: Int) -> MessageKey { (key.0, key.1, number) }
 
+// Finds the calls that have news for a person.
+data CallIndexes { ringing: store.Index<Text> }
+
+CallIndexes is store.Indexes<CallKey, Call> {
+  fn add_keys(edit self, key: CallKey, call: Call) {
+    if call.has_news_for(:first) { @ringing.add(key.0) }
+    if call.has_news_for(:second) { @ringing.add(key.1) }
+  }
+}
+
 pub type State {
   preferences: store.Table<Text, Preferences> = store.Table(),
   expansions: store.Table<(Text, Text), Expansion> = store.Table(),  // by owner and short form
-  calls: store.Table<CallKey, Call> = store.Table(),
+  calls: store.Table<CallKey, Call, store.InMemory, CallIndexes> = store.Table(),
   messages: store.Table<MessageKey, Message> = store.Table(),
 }
 
@@ -78,19 +88,30 @@ pub fn State.draft(self, seat: Seat) -> Draft { @call(seat.key).party(seat.side)
 
 pub fn State.turn(self, seat: Seat) -> Turn { @call(seat.key).turn(seat.side) }
 
-fn State.call_to_edit(edit self, key: CallKey) -> edit Call {
-  if not @calls.has(key) { @calls.insert(key, Call()) }
-  edit call = @calls.get_to_edit(key) else panic("the call was just added")
-  call
+// Returns the people who have written to `name`, or are writing.
+pub fn State.callers_of(self, name: Str) -> List<Text> {
+  keys = @calls.all_with_key(it => it.ringing, name).keys()
+  keys.map(key => if key.0 == name { key.1 } else { key.0 })
+}
+
+fn State.change_call<T: Owned>(edit self, key: CallKey, change: fn(edit Call) -> T) -> T {
+  var call = @call(key)
+  outcome = change(edit call)
+  @calls.put(key, call)
+  outcome
 }
 
 pub fn State.set_draft(edit self, seat: Seat, draft: Draft) {
-  @call_to_edit(seat.key).set_draft(seat.side, draft)
+  @change_call(seat.key, call => call.set_draft(seat.side, draft))
 }
 
-pub fn State.ask_for_turn(edit self, seat: Seat) { @call_to_edit(seat.key).ask_for_turn(seat.side) }
+pub fn State.ask_for_turn(edit self, seat: Seat) {
+  @change_call(seat.key, call => call.ask_for_turn(seat.side))
+}
 
-pub fn State.release(edit self, seat: Seat) { @call_to_edit(seat.key).release(seat.side) }
+pub fn State.release(edit self, seat: Seat) {
+  @change_call(seat.key, call => call.release(seat.side))
+}
 
 // ## Messages
 
@@ -100,7 +121,7 @@ pub fn State.send(edit self, seat: Seat, text: Draft) {
   room = max_kept_messages + (if @turn(seat) is :yours { 1 } else { 0 })
   if @messages.count_under(seat.key) >= room { fail Refusal.full }
 
-  number = @call_to_edit(seat.key).send(seat.side)
+  number = @change_call(seat.key, call => call.send(seat.side))
   @messages.insert(message_key(seat.key, number), Message { author: seat.side, text })
 }
 
@@ -114,7 +135,7 @@ pub fn State.message_after(self, key: CallKey, number: Size) -> (Size, Message)?
 
 // Records that a side has the messages up to `number`, and forgets those that both sides have.
 pub fn State.confirm(edit self, seat: Seat, number: Size) {
-  @call_to_edit(seat.key).confirm(seat.side, number)
+  @change_call(seat.key, call => call.confirm(seat.side, number))
   last = message_key(seat.key, @call(seat.key).confirmed_by_both())
   for key in @messages.all().under(seat.key).through(last).keys() { @messages.remove(key) }
 }
