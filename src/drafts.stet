@@ -44,9 +44,11 @@ fn without_last_characters(draft: Draft, count: Size) -> Draft {
   "{draft[..end]}"
 }
 
-// Also removes the spaces that follow the word.
+// Also removes the spaces that follow the word, but none of those before it.
 fn without_last_word(draft: Draft) -> Draft {
   (words, _) = unicode.split_suffix_where(draft, c => c.is_space())
   if words.is_empty() { return "" }
-  "{draft[..units.start_of(draft, words.size - 1, :words)]}"
+  unit = words[units.start_of(words, words.size - 1, :words)..]
+  (_, word) = unicode.split_prefix_where(unit, c => c.is_space())
+  "{draft[..unicode.grapheme_start(draft, words.size - word.size)]}"
 }

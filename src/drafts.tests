@@ -13,6 +13,8 @@ test "backspaces stop at the start of the draft" {
 test without_last_word {
   "I want tea"     => "I want "
   "I want tea,  "  => "I want "
+  " tea"           => " "
+  "I  want"        => "I  "
   "tea"            => ""
   "  "             => ""
   "你好，我很好。" => "你好，"

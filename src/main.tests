@@ -451,3 +451,50 @@ test "a reply can be read after its writer's token is withdrawn" {
     expect spoken(join("ann", "cy")) == ["TEXT bye", "END 1"]
   })
 }
+
+// ## Faults
+
+// This runs many times, each with a different fault inside `simulate`: a crash, a power loss, a
+// full disk or a failed sync, at each write and sync in turn.
+test "whatever fails, a reply is either still a draft or held once, and an accepted one arrives" {
+  with_server(() => {
+    start_call("words")
+    _ = send("ann", "HOLD\nTYPE wait")
+    _ = send("bo", "TYPE tea?")
+    (bo_reply, _) = simulate(() => {
+      reply = send("bo", "SEND")
+      (reply, send("ann", "SEND"))
+    })
+
+    // Each caller comes back, and sends their draft again if it's still there.
+    for (name, partner, draft) in [("bo", "ann", "tea?"), ("ann", "bo", "wait")] {
+      _ = sign_in("{name} again", name)
+      if send("{name} again", "CALL {partner}").has("DRAFT {draft}") {
+        expect name == "ann" or not bo_reply.has("OK held")
+        _ = send("{name} again", "SEND")
+      }
+    }
+
+    _ = sign_in("ann at last", "ann")
+    expect spoken(send("ann at last", "CALL bo")) == ["SAID 1 wait", "TEXT tea?", "END 2"]
+  })
+}
+
+test "when both sides type and send at once, they get the same messages in the same order" {
+  with_server(() => {
+    start_call("sentences")
+    _ = send("ann", "MODE sentences")
+    names = ["ann", "bo"]
+    replies = simulate(only: [], () => tasks.map(names, name => {
+      spoken(send(name, "TYPE {name}-1\nSEND\nTYPE {name}-2x\nBACK\nSEND"))
+    }))
+
+    transcripts = List.filled_by(2, i => {
+      lines = (replies[i] + heard(names[i])).filter(line => not line.starts_with("END"))
+      lines.map(line => "{line.cut_last(' ').1 else ""}")
+    })
+
+    expect transcripts[0] == transcripts[1]
+    expect transcripts[0].sorted() == ["ann-1", "ann-2", "bo-1", "bo-2"]
+  })
+}
