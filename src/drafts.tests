@@ -24,6 +24,7 @@ test "a draft can be filled to its limit, and no further" {
   almost: Draft = "a".repeat(max_message_size - 1)
   expect plain_edit(almost, :add("b")).size == max_message_size
   expect plain_edit(almost, :add("é")) fails :too_long
+  expect plain_edit(almost, :add_verbatim("é")) fails :too_long
 }
 
 test "an expansion that doesn't fit is refused, and never cut short" {

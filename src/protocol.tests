@@ -1,0 +1,22 @@
+test "a command with the wrong argument is refused" {
+  line = each(
+    "SEND now",
+    "BACK two",
+    "PACE",
+    "PACE -1",
+    "GOT 99999999999999999999",
+    "CALL",
+    "DEFINE dr. doctor",
+    "DEFINE  x",
+    "FORGET a b",
+  )
+  expect parse(line) fails :bad_argument
+}
+
+test "an abbreviation and its expansion can each be as long as their limit, and no longer" {
+  expect parse("DEFINE {"a".repeat(64)} {"b".repeat(1_024)}") succeeds
+  expect parse("DEFINE {"a".repeat(65)} b") fails :too_long
+  expect parse("DEFINE a {"b".repeat(1_025)}") fails :too_long
+}
+
+test "typed text keeps all of its spaces" { expect parse("TYPE  a  ") == :edit_draft(:add(" a  ")) }
