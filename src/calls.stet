@@ -5,6 +5,8 @@ import ./drafts { Draft }
 pub type Side = first | second
 
 pub fn Side.other(self) -> Side {
+  claim result != self
+
   match self {
     :first => :second
     :second => :first
@@ -47,6 +49,11 @@ pub type Call {
   last_number: Size = 0,
   hold: Hold? = none,
 }
+  claim max(@first.confirmed, @second.confirmed) <= @last_number
+  // A held reply is never taken for one that has arrived.
+  claim if @hold is some(hold) {
+    max(@first.confirmed, @second.confirmed) < hold.number <= @last_number
+  }
 
 // The turn, as one side sees it. `next` is like `wait`, but the turn will then pass to that side.
 pub type Turn = open | yours | wait | next
@@ -55,16 +62,40 @@ pub Call is store.Row
 
 pub fn Call.new() -> Call { Call {} }
 
-pub fn Call.party(self, side: Side) -> edit Party {
+pub fn Call.party(self, side: Side) -> read Party {
+  claim result == match side {
+    :first => @first
+    :second => @second
+  }
+
   if side is :first { @first } else { @second }
 }
 
-pub fn Call.set_draft(edit self, side: Side, draft: Draft) {
-  // Nobody's edit touches the other person's words.
-  claim @party(side).draft == draft
-  claim @party(side.other()) == (old self).party(side.other())
+fn Call.party_to_edit(self, side: Side) -> edit Party {
+  if side is :first { @first } else { @second }
+}
 
-  @party(side).draft = draft
+// What has to be true of anything that `side` does to a call.
+spec fn respects_other(before: Call, after: Call, side: Side) -> Bool {
+  other = side.other()
+  had_turn = before.turn(other) is :yours
+
+  // It doesn't touch the other person's words.
+  after.party(other) == before.party(other)
+    // It doesn't end their turn, or let a reply through during it.
+    and (not had_turn or after.turn(other) is :yours)
+    and (not had_turn or after.last_deliverable() == before.last_deliverable())
+    // It doesn't cost them their place as next.
+    and (before.turn(other) is not :next or after.turn(other) is :next | :yours)
+    // It doesn't hold back a message that was already free to go.
+    and after.last_deliverable() >= before.last_deliverable()
+}
+
+pub fn Call.set_draft(edit self, side: Side, draft: Draft) {
+  claim @party(side).draft == draft
+  claim respects_other(old self, self, side)
+
+  @party_to_edit(side).draft = draft
 }
 
 // ## The turn
@@ -74,14 +105,28 @@ pub fn Call.turn(self, side: Side) -> Turn {
   if hold.side == side { :yours } else if hold.is_other_next { :next } else { :wait }
 }
 
+pub proof fn one_side_waits_while_the_other_has_the_turn(call: Call, side: Side) {
+  claim (call.turn(side) is :yours) == (call.turn(side.other()) is :wait | :next)
+}
+
 // Takes the turn, or asks to be next, so that a fast typist can't win it back every time.
 pub fn Call.ask_for_turn(edit self, side: Side) {
+  claim @turn(side) == if (old self).turn(side) is :open | :yours { Turn.yours } else { Turn.next }
+  claim respects_other(old self, self, side)
+
   edit hold = @hold else return @give_turn(side)
   if hold.side != side { hold.is_other_next = true }
 }
 
 // Ends a side's turn, or their wait for it.
 pub fn Call.release(edit self, side: Side) {
+  claim @turn(side) is :open | :wait
+  claim @party(side) == (old self).party(side)
+  claim respects_other(old self, self, side)
+
+  // The end of a turn frees every held reply, even if the turn passes straight on.
+  claim if (old self).turn(side) is :yours { @last_deliverable() == old @last_number }
+
   edit hold = @hold else return
   if hold.side != side {
     hold.is_other_next = false
@@ -107,6 +152,20 @@ pub fn Call.last_deliverable(self) -> Size {
 // Empties a side's draft, and returns the number of the message that it becomes. That ends their
 // turn, or their wait for it.
 pub fn Call.send(edit self, side: Side) -> Size {
+  claim @turn(side) is :open | :wait and @party(side).draft == ""
+  claim respects_other(old self, self, side)
+
+  // No reader can have gone past the new message, and it's held just when its writer has to wait.
+  claim result > (old self).last_deliverable()
+  claim (result > @last_deliverable()) == ((old self).turn(side) is :wait | :next)
+
+  // The holder's message goes ahead of the held replies, and frees them all. Any other goes last.
+  claim if (old self).turn(side) is :yours {
+    result == (old self).last_deliverable() + 1 and @last_deliverable() == old @last_number
+  } else {
+    result == old @last_number + 1 and result == @last_number
+  }
+
   number = if @hold is some(hold) and hold.side == side {
     hold.number
   } else {
@@ -114,14 +173,19 @@ pub fn Call.send(edit self, side: Side) -> Size {
     @last_number
   }
 
-  @party(side).draft = ""
-  @party(side).last_sent = number
+  @party_to_edit(side).draft = ""
+  @party_to_edit(side).last_sent = number
   @release(side)
   number
 }
 
 pub fn Call.confirm(edit self, side: Side, number: Size) {
-  @party(side).confirmed = max(@party(side).confirmed, number)
+  require number <= @last_deliverable()
+  claim @party(side).confirmed == max(number, (old self).party(side).confirmed)
+  claim @party(side).draft == (old self).party(side).draft and @turn(side) == (old self).turn(side)
+  claim respects_other(old self, self, side)
+
+  @party_to_edit(side).confirmed = max(@party(side).confirmed, number)
 }
 
 // Nobody needs the messages up to this number any more.

@@ -35,6 +35,8 @@ fn with_typing(draft: Draft, typed: Str, look_up: fn(Str) -> Expansion?) -> Draf
 }
 
 fn without_last_characters(draft: Draft, count: Size) -> Draft {
+  claim draft.starts_with(result)
+
   var end: Size = draft.size
   for _ in 0..count {
     if end == 0 { break }
@@ -46,6 +48,8 @@ fn without_last_characters(draft: Draft, count: Size) -> Draft {
 
 // Also removes the spaces that follow the word, but none of those before it.
 fn without_last_word(draft: Draft) -> Draft {
+  claim draft.starts_with(result)
+
   (words, _) = unicode.split_suffix_where(draft, c => c.is_space())
   if words.is_empty() { return "" }
   unit = words[units.start_of(words, words.size - 1, :words)..]

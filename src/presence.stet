@@ -1,4 +1,6 @@
 // Who is connected, and which call they have open. None of this is saved.
+must only panic explicitly  // A panic here would end every call.
+
 import tasks
 
 pub shared port Presence = Lines { enter, leave, open_call, set_waker, standing }

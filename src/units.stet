@@ -38,6 +38,7 @@ pub fn next_end(text: Str, from: Size, mode: Mode) -> Size? {
 
 // Returns the start of the unit that byte `at` is in.
 pub fn start_of(text: Str, at: Size, mode: Mode) -> Size {
+  require at <= text.size
   claim result <= at and text.is_boundary(result)
 
   for start in reverse 1..at + 1 {
