@@ -1,26 +1,132 @@
-// Tries the built relay, for what a simulation can't show: real sockets, speed and memory.
+// Tries the built relay, for what a simulation can't show: real sockets, many callers, the largest
+// sizes and a real kill.
 //
 // It runs in an empty folder, with the program's path in PROGRAM and a free port in PORT.
 import exec
 import net
 import settings
+import tasks
+import server/listener { Connection }
 
-fn main() {
+const caller_count = 200
+const modes: List<Text> = ["keys", "words", "sentences"]
+
+fn token(caller: Int) -> Text { "{caller}-0123456789abcdef" }
+
+fn start_relay(port: net.Port) -> exec.Child {
   program = Env.get("PROGRAM") else panic("PROGRAM isn't set")
-  port = settings.port("PORT") else panic("PORT isn't set")
+  tokens = List.filled_by(caller_count, i => "caller{i}:{token(i)}").join(",")
   command = exec.any_program("/usr/bin/env", [
-    "TOKENS=ann:ann-0123456789abcdef",
+    "TOKENS={tokens}",
     copy Str(program),
     "--listen",
     "127.0.0.1:{port}",
   ])
-  :started(server) = exec.start(command, exec.Start { output: :pipe, error: :inherit })
+  :started(relay) = exec.start(command, exec.Start { output: :pipe, error: :inherit })
     else panic("the relay didn't start")
-  if Exec.stream(server, :output)?.next() is none { panic("the relay didn't start") }
+  if Exec.stream(relay, :output)?.next() is none { panic("the relay didn't start") }
+  relay
+}
 
-  ann = net.connect("127.0.0.1", port)
-  ann.add("HELLO ann-0123456789abcdef\n".bytes)
-  if not (ann.next() else []).starts_with("WELCOME") { panic("ann wasn't let in") }
+// A client, which keeps the other person's messages as README.md says to.
+unique type Client {
+  socket: net.Conn,
+  connection: Connection,
+  incoming: Text = "",
+  received: List<Text> = [],
+}
 
-  if exec.stop(server, :term, 10s) is not :exited(0) { panic("the relay didn't stop cleanly") }
+// Callers 0 and 1 call each other, and so do 2 and 3.
+fn Client.new(port: net.Port, caller: Int, mode: Str) -> Client {
+  socket = net.connect("127.0.0.1", port)
+  connection = listener.wrap_outgoing(socket.id(), 60s)
+  var client = Client { socket, connection }
+  client.connection.send("HELLO {token(caller)}\n")
+  client.request("MODE {mode}")
+  client.request("CALL caller{caller ^ 1}")
+  client
+}
+
+fn Client.read(edit self) -> Text {
+  line = @connection.read_line(10_000).into_text() else panic("a character was split")
+  if line.strip_prefix("TEXT ") is some(text) { @incoming.add(text) }
+  if line.starts_with("END ") { @received.push(replace(edit @incoming, "")) }
+  if line.strip_prefix("FIX ") is some(fix) {
+    (removed, added) = fix.cut('\t')
+    kept = @incoming.strip_suffix(removed) else panic("text that wasn't shown was taken back")
+    @incoming = "{kept}{added else panic("a correction has no tab")}"
+  }
+
+  line
+}
+
+fn Client.request(edit self, line: Str, expected: Str = "OK") {
+  @connection.send("{line}\n")
+  loop {
+    reply = @read()
+    if reply == expected { return }
+    if ["OK", "ERR", "BYE"].any(word => reply.starts_with(word)) { panic("a wrong reply") }
+  }
+}
+
+fn Client.expect_messages(edit self, expected: [Text]) {
+  while @received.size < expected.size { _ = @read() }
+  if @received != expected { panic("the text that arrived isn't what was sent") }
+}
+
+fn everyone_types_at_once(port: net.Port) {
+  tasks.map_index(caller_count - 2, i => {
+    caller = i + 2
+    var client = Client(port, caller, modes[caller % 3])
+    client.request("DEFINE gp my doctor")
+    for key in "Hello. Teh ".chars { client.request("TYPE {key}") }
+    client.request("BACK 3")
+    for key in "his is {caller}. Call gp".chars { client.request("TYPE {key}") }
+    client.request("SEND")
+    client.expect_messages(["Hello. This is {caller ^ 1}. Call my doctor"])
+  })
+}
+
+// Messages of the greatest size, in shapes that are hard to split into units.
+fn largest_message(index: Int) -> Text {
+  match index {
+    0 => "🇳🇿".repeat(512)
+    1 => "é{"\u{301}".repeat(2_047)}"
+    2 => "。".repeat(1_365)
+    else => "{index}. {"Is it so? ".repeat(410)}".first_bytes(4_096)
+  }
+}
+
+fn main() {
+  port = settings.port("PORT") else panic("PORT isn't set")
+  relay = start_relay(port)
+  everyone_types_at_once(port)
+
+  var holder = Client(port, 0, "keys"), replier = Client(port, 1, "words")
+  for i in 0..1_000 {
+    holder.request("DEFINE {i.zero_pad(64)} {"x".repeat(1_024)}")
+  }
+
+  holder.request("LIST")
+  holder.request("TYPE {"{0.zero_pad(64)} ".repeat(125)}", "ERR too_long")
+
+  // Fill the call with held replies, and kill the relay.
+  replies = List.filled_by(1_000, largest_message)
+  holder.request("HOLD")
+  for reply in replies {
+    replier.request("TYPE {reply}")
+    replier.request("SEND", "OK held")
+  }
+
+  if holder.incoming != "" or not holder.received.is_empty() { panic("a held reply got through") }
+  _ = exec.stop(relay, :kill, 10s)
+  restarted = start_relay(port)
+
+  for mode in modes {
+    var reader = Client(port, 0, mode)
+    reader.request("RELEASE")
+    reader.expect_messages(replies)
+  }
+
+  if exec.stop(restarted, :term, 10s) is not :exited(0) { panic("the relay didn't stop cleanly") }
 }
