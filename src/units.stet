@@ -26,8 +26,16 @@ pub fn is_among(c: Char, set: Str) -> Bool { set.chars.any(member => member == c
 pub fn last_word(text: Str) -> Str { unicode.split_suffix_where(text, c => not ends_word(c)).1 }
 
 // Returns the end of the first unit that ends after byte `from`, or none if it's still unfinished.
+// `from` has to be between characters.
 pub fn next_end(text: Str, from: Size, mode: Mode) -> Size? {
+  require text.is_boundary(from)
   claim if result is some(end) { from < end <= text.size and text.is_boundary(end) }
+
+  // Testing each byte would take quadratic time on a character with thousands of accents.
+  if mode is :keys {
+    var characters = unicode.graphemes(text[from..])
+    return from + (try characters.next()).size
+  }
 
   for end in from + 1..=text.size {
     if text.is_boundary(end) and is_end(text, end, mode) { return end }
