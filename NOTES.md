@@ -20,3 +20,29 @@ SPEC.md is a short brief, so these were decided here. The owner may want other a
 6. A reply that the relay accepted is never lost, even if it's held, a link drops or the relay
    crashes.
 7. Text comes in the units that I chose, and no faster than my pace.
+
+## Other rules
+- A word ends at a space, or at Chinese or Japanese punctuation. A sentence ends at a space after a
+  mark such as `.`, `!` or `?`, or straight after `。`, `！` or `？`. A few short forms, such as "Dr."
+  and "e.g.", don't end one. `SEND` finishes both.
+- A correction covers whole units, from the first that changed. It doesn't wait for the replacement
+  to be typed.
+- A piece is sent whole, and the next waits for as long as that one takes at the reader's pace. A
+  correction counts both its halves. Only `TEXT` and `FIX` are paced, but `END` and `SAID` keep their
+  places among them.
+- A reader who is behind gets the text as it now stands, and not the slips that were mended meanwhile.
+- An abbreviation is expanded when its word ends, and may have quotes, brackets or closing
+  punctuation around it. A first capital carries over, and otherwise case has to match. A backspace
+  then erases one character of the expansion.
+- Messages that were sent before a turn began still reach its holder. The other side's draft, its
+  corrections, `PARTNER typing` and `RING` all wait until the turn ends.
+- The other side's `SAID` for a held reply also waits, so that both get the same order.
+- `SEND` also gives up a place as next. A blank draft can't be sent.
+- Text can't have control characters, including tabs, or marks that change its direction.
+- A message may have 4,096 bytes, a line 8,192, an abbreviation 64 and its expansion 1,024. A caller
+  may have 1,000 abbreviations. An edit that doesn't fit is refused whole.
+- A call keeps up to 1,000 messages that either side has yet to confirm, and one more for the holder
+  of the turn. After that `SEND` gets `ERR full`, and the draft stays.
+- A connection is closed after 60 s of silence before `HELLO`, or if it takes in none of a backlog of
+  output for 60 s, or if its link is dead. The draft and the turn are kept.
+- What someone wrote can still be read after their token is withdrawn.
