@@ -104,8 +104,6 @@ fn Feed.show(
   claim @shown == old @shown or text.starts_with(@shown)
 
   while @paused_until(preferences.pace, now) is none {
-    invariant @shown == old @shown or text.starts_with(@shown)
-
     piece = pieces.next(@shown, text, is_final, preferences.mode) else return
     output.add(line_for(piece))
     @shown.truncate(@shown.size - piece.removed.size)

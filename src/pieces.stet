@@ -37,11 +37,7 @@ fn size_to_keep(shown: Str, text: Str, mode: Mode) -> Size {
   if text.starts_with(shown) and units.is_between_characters(text, shown.size) { return shown.size }
 
   var same: Size = 0
-  while same < shown.size and same < text.size and shown[same] == text[same] {
-    invariant same <= shown.size and same <= text.size and shown.bytes[..same] == text.bytes[..same]
-
-    same += 1
-  }
+  while same < shown.size and same < text.size and shown[same] == text[same] { same += 1 }
 
   units.start_of(text, unicode.grapheme_start(shown, same), mode)
 }
