@@ -1,4 +1,6 @@
 // These tests run the real main on a simulated network, disk and clock.
+import file_details
+import io
 import tasks
 import server/scenarios {
   checkpoint, close, set_disk_fault, stored_rows, power_loss, send_sigterm, start, wait,
@@ -97,6 +99,23 @@ test "a shutdown says goodbye, and doesn't wait for a quiet caller" {
   })
 }
 
+fn main_then_save_a_file() -> u8 {
+  code = main()
+  io.save("data/transcript", "hi") catch _ { panic("the file wasn't saved") }
+  code
+}
+
+// The store makes its own files private whatever main does, which test/run.stet checks.
+test "any other file that the relay comes to save is private too" {
+  tokens = "TOKENS=ann:{token("ann")}"
+  scenarios.run(main_then_save_a_file, settings: ["--listen", "127.0.0.1:8090", tokens], () => {
+    send_sigterm()
+    details =
+      scenarios.main_host().run_function(() => file_details.metadata("data/transcript", false))
+    expect details?.mode == 0o600
+  })
+}
+
 // ## Drafts
 
 test "a draft needs a call to someone else who has a token" {
@@ -117,6 +136,14 @@ test "each edit is echoed, and each side of each call has its own draft" {
     expect send("bo", "BACK 9\nBACKWORD\nCLEAR") == ["OK", "OK", "OK"]
     expect send("ann", "CALL cy").has("DRAFT ")
     expect send("ann", "CALL bo").has("DRAFT hi the")
+  })
+}
+
+test "verbatim text goes at the end of the draft" {
+  with_server(() => {
+    _ = join("ann", "bo")
+    expect send("ann", "DEFINE u you\nTYPE a u\nVERBATIM -turn, u \nTYPE u ").last()
+      == "DRAFT a u-turn, u you "
   })
 }
 
@@ -224,6 +251,20 @@ test "a message is forgotten once both sides have confirmed it" {
   })
 }
 
+test "messages can be read and confirmed when the disk is full, since that's how room is made" {
+  with_server(() => {
+    start_call("words")
+    _ = send("ann", "TYPE one\nSEND")
+    scenarios.main_host().edit_disk(disk => { disk.free_bytes = 0 })
+    _ = sign_in("cy", "cy")
+    expect send("cy", "DEFINE u you") == ["BYE down"]
+
+    expect send("bo", "GOT 1").last() == "OK"
+    expect send("ann", "GOT 1") == ["OK"]
+    expect stored_rows("messages").is_empty()
+  })
+}
+
 test "a key that can't be saved ends the connection, so later keys don't act on the wrong text" {
   with_server(() => {
     _ = join("ann", "bo")
@@ -319,6 +360,25 @@ test "each piece is followed by the time that it takes to read" {
   })
 }
 
+test "pace counts characters, however many bytes they take, and both halves of a correction" {
+  with_server(() => {
+    character = each("a", "好", "e\u{301}", "👩🏽‍🦽")
+    (first, second) = ("{character.repeat(4)} ", "{character.repeat(2)} ")
+    start_call("words")
+    _ = send("bo", "PACE 60")
+    _ = send("ann", "TYPE {first}\nCLEAR\nTYPE {second}ok ")
+    expect heard("bo") == ["TEXT {first}"]
+    wait(4s)
+    expect heard("bo") == []
+    wait(1s)
+    expect heard("bo") == ["FIX {first}\t{second}"]
+    wait(6s)
+    expect heard("bo") == []
+    wait(2s)
+    expect heard("bo") == ["TEXT ok "]
+  })
+}
+
 test "a slow reader is spared text that was changed before they reached it" {
   with_server(() => {
     start_call("words")
@@ -376,6 +436,16 @@ test "abbreviations are personal, and can be listed, avoided and forgotten" {
   })
 }
 
+test "two callers can have the same short form, and each defines and forgets only their own" {
+  with_server(() => {
+    start_call("words")
+    _ = send("ann", "DEFINE gp my doctor")
+    _ = send("bo", "DEFINE gp grandpa")
+    expect send("ann", "LIST\nFORGET gp\nLIST") == ["DEFINED gp my doctor", "OK", "OK", "OK"]
+    expect send("bo", "LIST\nTYPE gp ") == ["DEFINED gp grandpa", "OK", "OK", "DRAFT grandpa "]
+  })
+}
+
 test "a very long word can be typed" {
   with_server(() => {
     _ = join("ann", "bo")
@@ -412,6 +482,24 @@ test "a new connection takes over from an old one, whose end then changes nothin
     expect receive("ann") == ["BYE replaced"]
     wait(10s)
     expect receive("bo").last() == "PARTNER typing"
+  })
+}
+
+test "a connection that's replaced while its output is stuck doesn't act on its late input" {
+  with_server(() => {
+    start_call("keys")
+    _ = send("ann", "TYPE {"a".repeat(4_096)}\nSEND")
+    _ = receive("bo")
+
+    // Each CALL sends the message again, and Bo reads none of it, so the relay stops partway.
+    _ = write_bytes("bo", "CALL ann\nTYPE x\n".repeat(20), 0s)
+    wait(1s)
+    _ = sign_in("tablet", "bo")
+    draft = send("tablet", "CALL ann").first_where(line => line.starts_with("DRAFT"))
+    expect draft is some(line) and line.starts_with("DRAFT x") and line.count("x") < 20
+
+    expect receive("bo").last() == "BYE replaced"
+    expect receive("tablet") == []
   })
 }
 

@@ -1,8 +1,10 @@
 // Tries the built relay, for what a simulation can't show: real sockets, many callers, the largest
-// sizes and a real kill.
+// sizes, the modes of its files and a real kill.
 //
 // It runs in an empty folder, with the program's path in PROGRAM and a free port in PORT.
 import exec
+import file_details
+import io
 import net
 import settings
 import tasks
@@ -16,8 +18,13 @@ fn token(caller: Int) -> Text { "{caller}-0123456789abcdef" }
 fn start_relay(port: net.Port) -> exec.Child {
   program = Env.get("PROGRAM") else panic("PROGRAM isn't set")
   tokens = List.filled_by(caller_count, i => "caller{i}:{token(i)}").join(",")
+
+  // With no umask, the files are private only if the relay makes them so.
   command = exec.any_program("/usr/bin/env", [
     "TOKENS={tokens}",
+    "sh",
+    "-c",
+    `umask 0 && exec "$0" "$@"`,
     copy Str(program),
     "--listen",
     "127.0.0.1:{port}",
@@ -97,6 +104,18 @@ fn largest_message(index: Int) -> Text {
   }
 }
 
+fn expect_private(path: Path) {
+  details = file_details.metadata(path, follow: false) else panic("a saved file is missing")
+  if (details.mode & 0o077) != 0 { panic("other users can reach what's saved") }
+}
+
+fn saved_files_are_private() {
+  expect_private("data")
+  entries = io.walk("data", enter: _ => true)
+  if entries.is_empty() { panic("nothing was saved") }
+  for entry in entries { expect_private(entry.path) }
+}
+
 fn main() {
   port = settings.port("PORT") else panic("PORT isn't set")
   relay = start_relay(port)
@@ -120,6 +139,7 @@ fn main() {
 
   if holder.incoming != "" or not holder.received.is_empty() { panic("a held reply got through") }
   _ = exec.stop(relay, :kill, 10s)
+  saved_files_are_private()
   restarted = start_relay(port)
 
   for mode in modes {
