@@ -503,6 +503,31 @@ test "a connection that's replaced while its output is stuck doesn't act on its 
   })
 }
 
+test "a connection that's stuck on a long reply doesn't keep a new one waiting" {
+  with_server(() => {
+    _ = send("ann", "HELLO {token("ann")}\nDEFINE a {"x".repeat(1_024)}")
+    _ = write_bytes("ann", "LIST\n".repeat(200), 0s)
+    wait(1s)
+    expect sign_in("tablet", "ann") == ["WELCOME words 0 ann"]
+  })
+}
+
+test "a key that races with a new connection is either in its first DRAFT, or has no effect" {
+  with_server(() => {
+    _ = join("ann", "bo")
+    _ = exchange("tablet", "HEL")
+    (_, lines) = simulate(
+      only: [],
+      () => tasks.all(
+        () => send("ann", "TYPE x"),
+        () => send("tablet", "LO {token("ann")}\nCALL bo"),
+      ),
+    )
+
+    expect (lines + receive("tablet")).count(line => line.starts_with("DRAFT")) == 1
+  })
+}
+
 // ## Ringing
 
 test "a caller is told once of each other person who writes to them, until they've confirmed it" {

@@ -3,19 +3,38 @@ must only panic explicitly  // A panic here would end every call.
 
 import tasks
 
-pub shared port Presence = Lines { enter, leave, open_call, set_waker, standing }
+pub shared port Presence = Lines {
+  enter,
+  leave,
+  open_call,
+  set_waker,
+  standing,
+  begin_request,
+  end_request,
+  is_busy,
+  request_ended,
+}
 
 // `waker` is what the connection's task is now waiting on.
 data Line { id: Int, partner: Text? = none, waker: tasks.Notify? = none }
 
 // Each caller has one line, which belongs to their newest connection.
-pub type Lines { by_name: Map<Text, Line> = Map(), last_id: Int = 0 }
+pub type Lines {
+  by_name: Map<Text, Line> = Map(),
+  last_id: Int = 0,
+  busy: Set<Text> = Set(),  // those who have a request under way, perhaps on an earlier connection
+  on_request_end: tasks.Notify,
+}
 
-pub fn Lines.new() -> Lines { Lines {} }
+pub fn Lines.new() -> Lines { Lines { on_request_end: tasks.Notify.new() } }
 
 // A connection's claim on its caller's line. However the connection ends, the cleanup runs.
 pub unique type Ticket { pub readonly name: Text, pub readonly id: Int }
   cleanup Presence.leave(name, id)
+
+// Lets a connection act on one request. Only a caller's newest connection can get one.
+pub unique type Permit { pub readonly name: Text, pub readonly id: Int }
+  cleanup Presence.end_request(name)
 
 pub type Standing = replaced | alone | with_partner
 
@@ -49,6 +68,21 @@ pub fn Lines.standing(self, name: Str, id: Int) -> Standing {
   partner = @partner_of(name) else return :alone
   if @partner_of(partner) == name { :with_partner } else { :alone }
 }
+
+pub fn Lines.begin_request(edit self, name: Str, id: Int) -> Permit? {
+  if not @is_newest(name, id) { return none }
+  @busy.add(name)
+  Permit { name, id }
+}
+
+pub fn Lines.end_request(edit self, name: Str) {
+  @busy.swap_remove(name)
+  @on_request_end.wake_all()
+}
+
+pub fn Lines.is_busy(self, name: Str) -> Bool { @busy.has(name) }
+
+pub fn Lines.request_ended(self) -> tasks.Notify { @on_request_end }
 
 fn Lines.is_newest(self, name: Str, id: Int) -> Bool { @by_name.get(name)?.id == id }
 

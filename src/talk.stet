@@ -6,7 +6,7 @@ import server/config
 import server/listener
 import server/rules
 import ./commands
-import ./presence { Presence, Ticket }
+import ./presence { Permit, Presence, Ticket }
 import ./protocol
 import ./refusal { Refusal }
 import ./session { Session }
@@ -29,6 +29,11 @@ pub fn handle_connection(edit connection: listener.Connection, tokens: config.To
   connection.read_timeout = forever
 
   ticket = Presence.enter(name)
+
+  // The connection that this replaces may have a key on its way to the disk. A client that was
+  // shown its draft without that key would send it again, and it would be typed twice.
+  if not Presence.request_ended().wait_until(test: () => not Presence.is_busy(name)) { return }
+
   var session = Session(name)
   connection.send(session.welcome(database.state()))
   converse(edit connection, edit session, ticket, tokens) catch error.Error(failure) {
@@ -63,10 +68,12 @@ fn converse(
       () => news.is_due() or Presence.standing(ticket.name, ticket.id) != standing,
     )
 
+    if cause is not :input { continue }
+
     // A connection that was replaced during the wait mustn't act on its late input.
-    if cause is not :input or Presence.standing(ticket.name, ticket.id) is :replaced { continue }
+    permit = Presence.begin_request(ticket.name, ticket.id) else continue
     line = take_line(edit connection) else continue
-    reply = respond(edit session, ticket, line, tokens) catch Refusal(reason) {
+    reply = respond(edit session, permit, line, tokens) catch Refusal(reason) {
       "ERR {reason.name}"
     }
 
@@ -103,11 +110,12 @@ fn sign_in(edit connection: listener.Connection, tokens: config.Tokens) -> Text?
   none
 }
 
-fn respond(edit session: Session, ticket: Ticket, line: [u8], tokens: config.Tokens) -> Text {
+// The permit ends with this call, so a client that's slow to read its reply holds nobody up.
+fn respond(edit session: Session, take permit: Permit, line: [u8], tokens: config.Tokens) -> Text {
   match session.accept(database.state(), protocol.parse(line), name => tokens.has(name)) {
     :reply(text) => text
     :opened_call(partner) => {
-      Presence.open_call(ticket.name, ticket.id, partner)
+      Presence.open_call(permit.name, permit.id, partner)
       "OK"
     }
     :save(command) => database.change(rules.no_caller(), (state, tx) => {
