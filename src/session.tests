@@ -1,8 +1,10 @@
-// Plays long random calls, and compares what two clients make of the relay's lines with a plain
-// model. The model and the client are written from README.md, and call none of the relay's code.
+// Plays long random calls among several people, and compares what their clients make of the relay's
+// lines with a plain model. The model and the client are written from README.md, and call none of
+// the relay's code.
 import random
 
-const names: List<Text> = ["ann", "bo"]
+// Some begin like others, so that their calls' rows are neighbors in the store.
+const names: List<Text> = ["ann", "bo", "an", "bob"]
 
 // Each is one character, and none joins with its neighbor.
 const keyboard: List<Text> = ["a", "u", " ", " ", ".", "e\u{301}", "🇳🇿", "👩🏽‍🦽"]
@@ -11,16 +13,24 @@ const keyboard: List<Text> = ["a", "u", " ", " ", ".", "e\u{301}", "🇳🇿", "
 
 data Said { author: Int, text: Text }
 
-type Model {
-  drafts: List<List<Text>> = [[], []],
+// One call. Its lists have a place for everyone, but only two are used.
+type Conversation {
+  drafts: List<List<Text>> = List.filled(names.size, []),
+  confirmed_counts: List<Size> = List.filled(names.size, 0),
   transcript: List<Said> = [],
   held: List<Said> = [],
   holder: Int? = none,
-  is_other_next: Bool = false,
+  next: Int? = none,
+}
+
+type Model { calls: List<Conversation> = List.filled(names.size * names.size, Conversation {}) }
+
+fn Model.call(self, one: Int, other: Int) -> edit Conversation {
+  @calls[min(one, other) * names.size + max(one, other)]
 }
 
 // Only Ann has an abbreviation, which is "u" for "you".
-fn Model.finish_word(edit self, who: Int) {
+fn Conversation.finish_word(edit self, who: Int) {
   edit draft = @drafts[who]
   start = (draft.find_last_where(key => key == " ") else -1) + 1
   if who == 0 and draft.get(start) == "u" and draft[start + 1..].all(key => key == ".") {
@@ -29,59 +39,71 @@ fn Model.finish_word(edit self, who: Int) {
   }
 }
 
-fn Model.press(edit self, who: Int, key: Text) {
+fn Conversation.press(edit self, who: Int, key: Text) {
   if key == " " { @finish_word(who) }
   @drafts[who].push(key)
 }
 
-fn Model.erase_word(edit self, who: Int) {
+fn Conversation.erase_word(edit self, who: Int) {
   edit draft = @drafts[who]
   while draft.last() == " " { _ = draft.pop() }
   while draft.last() is some(key) and key != " " { _ = draft.pop() }
 }
 
-fn Model.hold(edit self, who: Int) {
-  if @holder is none { @holder = who } else if @holder != who { @is_other_next = true }
+fn Conversation.hold(edit self, who: Int) {
+  if @holder is none { @holder = who } else if @holder != who { @next = who }
 }
 
-fn Model.release(edit self, who: Int) {
+fn Conversation.release(edit self, who: Int) {
   if @holder == who {
     @transcript += replace(edit @held, [])
-    @holder = if @is_other_next { 1 - who } else { none }
+    @holder = @next
   }
 
-  @is_other_next = false
+  @next = none
 }
 
 // Returns the reply.
-fn Model.send(edit self, who: Int) -> Text {
+fn Conversation.send(edit self, who: Int) -> Text {
   if @drafts[who].all(key => key == " ") { return "ERR empty" }
   @finish_word(who)
   said = Said { author: who, text: replace(edit @drafts[who], []).join("") }
-  is_held = @holder == 1 - who
+  is_held = @holder is some(holder) and holder != who
   if is_held { @held.push(said) } else { @transcript.push(said) }
   @release(who)
   if is_held { "OK held" } else { "OK" }
 }
 
-fn Model.turn(self, who: Int) -> Str {
+fn Conversation.turn(self, who: Int) -> Str {
   if @holder is none { return "open" }
-  if @holder == who { "yours" } else if @is_other_next { "next" } else { "wait" }
+  if @holder == who { "yours" } else if @next == who { "next" } else { "wait" }
+}
+
+// Returns those who are writing to `who`, or have written something that they haven't confirmed.
+fn Model.callers_of(self, who: Int) -> List<Int> {
+  List.filled_by(names.size, other => Int(other)).filter(other => {
+    call = @call(who, other)
+    unconfirmed = call.transcript[call.confirmed_counts[who]..] + call.held
+    is_writing = call.holder == other or not call.drafts[other].is_empty()
+    other != who and (is_writing or unconfirmed.any(said => said.author == other))
+  })
 }
 
 // ## A client
 
 type Client {
   who: Int,
+  partner: Int,
   session: Session,
   mode: Text = "words",
   pace: Int = 0,
   transcript: List<Said> = [],
   last_number: Int = 0,
-  confirmed_count: Size = 0,
   incoming: Text = "",
   draft: Text = "",
   turn: Text = "",
+  partner_status: Text = "",
+  rung_by: List<Int> = [],
   last_piece: (MonotonicTime, Int)? = none,
 }
 
@@ -119,31 +141,47 @@ fn Client.add_message(edit self, number: Str, author: Int, text: Text) {
 fn Client.read(edit self, state: State, model: Model, now: MonotonicTime) -> Bool {
   output = @session.catch_up(@session.view(state, true), now)
   lines = output.lines()
+  call = model.call(@who, @partner)
+  var rings = List<Text>()
   for i, line in lines {
     (verb, after_verb) = line.cut(' ')
     rest = after_verb else panic("a line has no argument")
     match verb {
       "TEXT" | "FIX" => {
         // Someone who has the turn only gets what was sent before they took it.
-        expect model.holder != @who or @transcript.size < model.transcript.size
+        expect call.holder != @who or @transcript.size < call.transcript.size
         (removed, added) = if verb == "FIX" { rest.cut('\t') } else { ("", some(rest)) }
         ends_message = lines.get(i + 1) is some(after) and after.starts_with("END")
         @read_piece(removed, added else panic("no tab"), ends_message, now)
       }
-      "END" => @add_message(rest, 1 - @who, replace(edit @incoming, ""))
+      "END" => @add_message(rest, @partner, replace(edit @incoming, ""))
       "SAID" => {
         (number, text) = rest.cut(' ')
         @add_message(number, @who, text else panic("no text"))
       }
       "DRAFT" => @draft = rest
       "TURN" => @turn = rest
-      else => expect verb == "PARTNER"
+      "PARTNER" => @partner_status = rest
+      "RING" => rings.push(rest)
+      else => panic("an unknown notice")
     }
   }
 
-  expect @draft == model.drafts[@who].join("") and @turn == model.turn(@who)
-  expect @transcript == model.transcript.first_items(@transcript.size)
+  expect @draft == call.drafts[@who].join("") and @turn == call.turn(@who)
+  expect @transcript == call.transcript.first_items(@transcript.size)
+  is_typing = call.holder != @who and not call.drafts[@partner].is_empty()
+  expect @partner_status == if is_typing { "typing" } else { "here" }
+  @check_rings(rings, model)
   not lines.is_empty()
+}
+
+// Each new caller outside the open call rings once, but not while the reader has the turn.
+fn Client.check_rings(edit self, rings: [Text], model: Model) {
+  var callers = model.callers_of(@who).filter(other => other != @partner)
+  if @turn == "yours" { callers = @rung_by }
+  new_callers = callers.filter(other => not @rung_by.has(other))
+  expect rings.sorted() == new_callers.map(other => names[other]).sorted()
+  @rung_by = callers
 }
 
 fn Client.request(edit self, edit state: State, line: Str) -> Text {
@@ -160,14 +198,40 @@ fn Client.request(edit self, edit state: State, line: Str) -> Text {
   reply
 }
 
-// The link drops, and all that wasn't confirmed is lost with it.
-fn Client.reconnect(edit self, edit state: State) {
-  @session = Session(names[@who])
-  @transcript.truncate(@confirmed_count)
+// The client starts from the messages that it confirmed, and has lost the rest.
+fn Client.open_call(edit self, edit state: State, model: Model, partner: Int) {
+  call = model.call(@who, partner)
+  @partner = partner
+  @transcript = copy call.transcript[..call.confirmed_counts[@who]]
   @last_number = 0
   @incoming = ""
   @last_piece = none
-  expect @request(edit state, "CALL {names[1 - @who]}") == "OK"
+  expect @request(edit state, "CALL {names[partner]}") == "OK"
+}
+
+fn Client.reconnect(edit self, edit state: State, model: Model) {
+  @session = Session(names[@who])
+  @rung_by = []
+  @open_call(edit state, model, @partner)
+}
+
+// Ends the turn in the open call, if this client has it.
+fn Client.release(edit self, edit state: State, edit model: Model) {
+  model.call(@who, @partner).release(@who)
+  expect @request(edit state, "RELEASE") == "OK"
+}
+
+fn Client.read_to_end(edit self, state: State, model: Model, edit now: MonotonicTime) {
+  loop {
+    now += 1h
+    if not @read(state, model, now) { break }
+  }
+
+  call = model.call(@who, @partner)
+  expect @transcript == call.transcript
+  unsent = call.drafts[@partner].join("")
+  expect unsent.starts_with(@incoming)
+  if @mode == "keys" { expect @incoming == unsent }
 }
 
 // ## Random calls
@@ -175,31 +239,32 @@ fn Client.reconnect(edit self, edit state: State) {
 // Does one random thing, in both the relay and the model.
 fn act(edit client: Client, edit state: State, edit model: Model, edit rng: random.Rng) {
   who = client.who
+  edit call = model.call(who, client.partner)
   var expected = "OK"
   line: Text = match rng.below(26) {
     0 | 1 | 2 => {
       count = rng.below(3) + 1
-      for _ in 0..count { _ = model.drafts[who].pop() }
+      for _ in 0..count { _ = call.drafts[who].pop() }
       "BACK {count}"
     }
     3 => {
-      model.erase_word(who)
+      call.erase_word(who)
       "BACKWORD"
     }
     4 => {
-      model.drafts[who].clear()
+      call.drafts[who].clear()
       "CLEAR"
     }
     5 | 6 => {
-      expected = model.send(who)
+      expected = call.send(who)
       "SEND"
     }
     7 => {
-      model.hold(who)
+      call.hold(who)
       "HOLD"
     }
     8 => {
-      model.release(who)
+      call.release(who)
       "RELEASE"
     }
     9 => {
@@ -211,13 +276,13 @@ fn act(edit client: Client, edit state: State, edit model: Model, edit rng: rand
       "PACE {client.pace}"
     }
     11 => {
-      client.confirmed_count = client.transcript.size
+      call.confirmed_counts[who] = client.transcript.size
       "GOT {client.last_number}"
     }
-    12 => return client.reconnect(edit state)
+    12 => return client.reconnect(edit state, model)
     else => {
       keys = List.filled_by(rng.below(4) + 1, _ => keyboard[rng.below(keyboard.size)])
-      for key in keys { model.press(who, key) }
+      for key in keys { call.press(who, key) }
       "TYPE {keys.join("")}"
     }
   }
@@ -225,34 +290,45 @@ fn act(edit client: Client, edit state: State, edit model: Model, edit rng: rand
   expect client.request(edit state, line) == expected
 }
 
-test "both sides end with the model's text, whatever they type and however they read" (seed: u64) {
+fn play(seed: u64, people: Size) {
   var rng = random.new(seed), state = State(), model = Model {}, now = Clock.monotonic()
-  var clients = List.filled_by(2, who => Client { who, session: Session(names[who]) })
-  for edit client in clients { client.reconnect(edit state) }
+  var clients = List.filled_by(people, who => {
+    Client { who, partner: (who + 1) % people, session: Session(names[who]) }
+  })
+
+  for edit client in clients { client.reconnect(edit state, model) }
   expect clients[0].request(edit state, "DEFINE u you") == "OK"
 
-  for _ in 0..200 {
-    act(edit clients[rng.below(2)], edit state, edit model, edit rng)
+  for _ in 0..100 * people {
+    who = rng.below(people)
+    if people > 2 and rng.below(10) == 0 {
+      clients[who].open_call(edit state, model, (who + 1 + rng.below(people - 1)) % people)
+    } else {
+      act(edit clients[who], edit state, edit model, edit rng)
+    }
+
     now += 300ms * rng.below(8)
     for edit client in clients {
       if rng.below(3) > 0 { _ = client.read(state, model, now) }
     }
   }
 
-  for edit client in clients {
-    model.release(client.who)
-    expect client.request(edit state, "RELEASE") == "OK"
-  }
+  for one in 0..people {
+    for other in 0..one {
+      for (who, partner) in [(one, other), (other, one)] {
+        if clients[who].partner != partner { clients[who].open_call(edit state, model, partner) }
+        clients[who].release(edit state, edit model)
+      }
 
-  for edit client in clients {
-    loop {
-      now += 1h
-      if not client.read(state, model, now) { break }
+      for who in [one, other] { clients[who].read_to_end(state, model, edit now) }
     }
-
-    expect client.transcript == model.transcript
-    unsent = model.drafts[1 - client.who].join("")
-    expect unsent.starts_with(client.incoming)
-    if client.mode == "keys" { expect client.incoming == unsent }
   }
+}
+
+test "both sides end with the model's text, whatever they type and however they read" (seed: u64) {
+  play(seed, people: 2)
+}
+
+test "nobody gets or changes the text of a call that they aren't in" (seed: u64) {
+  play(seed, people: each(3, 4))
 }
