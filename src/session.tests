@@ -7,7 +7,10 @@ import random
 const names: List<Text> = ["ann", "bo", "an", "bob"]
 
 // Each is one character, and none joins with its neighbor.
-const keyboard: List<Text> = ["a", "u", " ", " ", ".", "e\u{301}", "🇳🇿", "👩🏽‍🦽"]
+const keyboard: List<Text> = ["a", "u", " ", " ", ".", "好", "e\u{301}", "🇳🇿", "👩🏽‍🦽"]
+
+// What each person means by "u", whenever they have that abbreviation.
+const meanings: List<List<Text>> = [["y", "o", "u"], ["好", " ", "a"], ["o"], ["y", ".", " ", "u"]]
 
 // ## The model
 
@@ -23,24 +26,25 @@ type Conversation {
   next: Int? = none,
 }
 
-type Model { calls: List<Conversation> = List.filled(names.size * names.size, Conversation {}) }
+type Model {
+  calls: List<Conversation> = List.filled(names.size * names.size, Conversation {}),
+  has_abbreviation: List<Bool> = List.filled(names.size, false),
+}
 
 fn Model.call(self, one: Int, other: Int) -> edit Conversation {
   @calls[min(one, other) * names.size + max(one, other)]
 }
 
-// Only Ann has an abbreviation, which is "u" for "you".
 fn Conversation.finish_word(edit self, who: Int) {
   edit draft = @drafts[who]
   start = (draft.find_last_where(key => key == " ") else -1) + 1
-  if who == 0 and draft.get(start) == "u" and draft[start + 1..].all(key => key == ".") {
-    draft.insert(start, "o")
-    draft.insert(start, "y")
+  if draft.get(start) == "u" and draft[start + 1..].all(key => key == ".") {
+    draft = draft[..start] + meanings[who] + draft[start + 1..]
   }
 }
 
-fn Conversation.press(edit self, who: Int, key: Text) {
-  if key == " " { @finish_word(who) }
+fn Conversation.press(edit self, who: Int, key: Text, expands: Bool) {
+  if expands and key == " " { @finish_word(who) }
   @drafts[who].push(key)
 }
 
@@ -64,9 +68,9 @@ fn Conversation.release(edit self, who: Int) {
 }
 
 // Returns the reply.
-fn Conversation.send(edit self, who: Int) -> Text {
+fn Conversation.send(edit self, who: Int, expands: Bool) -> Text {
   if @drafts[who].all(key => key == " ") { return "ERR empty" }
-  @finish_word(who)
+  if expands { @finish_word(who) }
   said = Said { author: who, text: replace(edit @drafts[who], []).join("") }
   is_held = @holder is some(holder) and holder != who
   if is_held { @held.push(said) } else { @transcript.push(said) }
@@ -115,11 +119,26 @@ fn key_count(text: Str) -> Int {
   1 + key_count(text[key.size..])
 }
 
-fn Client.read_piece(edit self, removed: Str, added: Str, ends_message: Bool, now: MonotonicTime) {
-  if @last_piece is some((sent_at, keys)) {
-    expect @pace == 0 or (now - sent_at) * @pace >= 1m * keys
+// Whether there's been time to read the last piece.
+fn Client.is_ready(self, now: MonotonicTime) -> Bool {
+  (sent_at, keys) = @last_piece else return true
+  @pace == 0 or (now - sent_at) * @pace >= 1m * keys
+}
+
+// Returns as much of a draft as a reader in this mode can be given.
+fn finished_units(keys: [Text], mode: Str) -> Text {
+  for end in reverse 1..keys.size + 1 {
+    follows_word = end >= 2 and keys[end - 1] == " " and keys[end - 2] != " "
+    if mode == "keys" or (follows_word and (mode == "words" or keys[end - 2] == ".")) {
+      return keys[..end].join("")
+    }
   }
 
+  ""
+}
+
+fn Client.read_piece(edit self, removed: Str, added: Str, ends_message: Bool, now: MonotonicTime) {
+  expect @is_ready(now)
   @last_piece = (now, key_count(removed) + key_count(added))
   kept = @incoming.strip_suffix(removed) else panic("text that wasn't shown was taken back")
   @incoming = "{kept}{added}"
@@ -129,6 +148,10 @@ fn Client.read_piece(edit self, removed: Str, added: Str, ends_message: Bool, no
   } else if not added.is_empty() and not ends_message {
     expect @incoming.ends_with(if @mode == "words" { " " } else { ". " })
   }
+
+  // A piece is one unit, and never several at once.
+  if @mode == "sentences" { expect not added.trim_suffix(" ").contains(". ") }
+  if @mode == "words" { expect not added.trim_start().trim_suffix(" ").contains(" ") }
 }
 
 fn Client.add_message(edit self, number: Str, author: Int, text: Text) {
@@ -172,6 +195,16 @@ fn Client.read(edit self, state: State, model: Model, now: MonotonicTime) -> Boo
   is_typing = call.holder != @who and not call.drafts[@partner].is_empty()
   expect @partner_status == if is_typing { "typing" } else { "here" }
   @check_rings(rings, model)
+
+  // Nothing waits longer than the pace calls for. One read goes only to the end of a message.
+  if @is_ready(now) and not lines.any(line => line.starts_with("END") or line.starts_with("SAID")) {
+    expect @transcript == call.transcript
+    if call.holder != @who {
+      expect call.drafts[@partner].join("").starts_with(@incoming)
+      expect @incoming.starts_with(finished_units(call.drafts[@partner], @mode))
+    }
+  }
+
   not lines.is_empty()
 }
 
@@ -239,9 +272,10 @@ fn Client.read_to_end(edit self, state: State, model: Model, edit now: Monotonic
 // Does one random thing, in both the relay and the model.
 fn act(edit client: Client, edit state: State, edit model: Model, edit rng: random.Rng) {
   who = client.who
+  has_abbreviation = model.has_abbreviation[who]
   edit call = model.call(who, client.partner)
   var expected = "OK"
-  line: Text = match rng.below(26) {
+  line: Text = match rng.below(30) {
     0 | 1 | 2 => {
       count = rng.below(3) + 1
       for _ in 0..count { _ = call.drafts[who].pop() }
@@ -256,7 +290,7 @@ fn act(edit client: Client, edit state: State, edit model: Model, edit rng: rand
       "CLEAR"
     }
     5 | 6 => {
-      expected = call.send(who)
+      expected = call.send(who, has_abbreviation)
       "SEND"
     }
     7 => {
@@ -280,10 +314,15 @@ fn act(edit client: Client, edit state: State, edit model: Model, edit rng: rand
       "GOT {client.last_number}"
     }
     12 => return client.reconnect(edit state, model)
+    13 | 14 => {
+      model.has_abbreviation[who] = not has_abbreviation
+      if has_abbreviation { "FORGET u" } else { "DEFINE u {meanings[who].join("")}" }
+    }
     else => {
+      is_verbatim = rng.below(6) == 0
       keys = List.filled_by(rng.below(4) + 1, _ => keyboard[rng.below(keyboard.size)])
-      for key in keys { call.press(who, key) }
-      "TYPE {keys.join("")}"
+      for key in keys { call.press(who, key, has_abbreviation and not is_verbatim) }
+      "{if is_verbatim { "VERBATIM" } else { "TYPE" }} {keys.join("")}"
     }
   }
 
@@ -297,7 +336,6 @@ fn play(seed: u64, people: Size) {
   })
 
   for edit client in clients { client.reconnect(edit state, model) }
-  expect clients[0].request(edit state, "DEFINE u you") == "OK"
 
   for _ in 0..100 * people {
     who = rng.below(people)
