@@ -18,7 +18,12 @@ pub fn is_valid_short(short: Str) -> Bool {
 
 // Adds typed text to a draft. An expansion isn't searched for more abbreviations.
 pub fn type_into(edit draft: Text, typed: Str, look_up: fn(Str) -> Expansion?) {
+  spec has_none = every short: Text { look_up(short) is none }
+  claim if has_none { draft == old draft + typed }
+
   for c in typed.chars {
+    invariant if has_none { draft + _rest == old draft + typed }
+
     if units.ends_word(c) { expand_last_word(edit draft, look_up) }
     draft.push_char(c)
   }

@@ -20,6 +20,37 @@ test without_last_word {
   "你好，我很好。" => "你好，"
 }
 
+// With these, characters run into their neighbors in all the ways that Unicode has.
+const parts: List<Text> = [
+  "a",
+  " ",
+  "。",
+  "\u{301}",
+  "\u{1f1f3}",
+  "\u{1f469}",
+  "\u{200d}",
+  "\u{600}",
+  "\u{1112}",
+  "\u{1161}",
+  "क",
+  "\u{94d}",
+  "\u{a0}",
+]
+
+type Picks = List<u8> where it.size <= 40
+
+fn characters(text: Str) -> List<Text> { unicode.graphemes(text).map(each => "{each}") }
+
+// The claims trust the library to find a character's start from behind. This goes from the front.
+test "erasing leaves whole characters, however they're joined" (picks: Picks, count: u8) {
+  draft: Draft = picks.map(pick => parts[Int(pick) % parts.size]).join("")
+  all = characters(draft)
+  expect plain_edit(draft, :back(count)) == all.first_items(max(all.size - count, 0)).join("")
+
+  kept = characters(plain_edit(draft, :back_word))
+  expect kept == all.first_items(kept.size)
+}
+
 test "a draft can be filled to its limit, and no further" {
   almost: Draft = "a".repeat(max_message_size - 1)
   expect plain_edit(almost, :add("b")).size == max_message_size

@@ -25,6 +25,11 @@ pub fn is_among(c: Char, set: Str) -> Bool { set.chars.any(member => member == c
 // Returns what follows the last character that ends a word.
 pub fn last_word(text: Str) -> Str { unicode.split_suffix_where(text, c => not ends_word(c)).1 }
 
+// Whether a unit ends just before byte `at`.
+pub spec fn ends_at(text: Str, at: Int, mode: Mode) -> Bool {
+  0 < at <= text.size and text.is_boundary(at) and is_end(text, at, mode)
+}
+
 // Returns the end of the first unit that ends after byte `from`, or none if it's still unfinished.
 // `from` has to be between characters.
 pub fn next_end(text: Str, from: Size, mode: Mode) -> Size? {
@@ -48,6 +53,8 @@ pub fn next_end(text: Str, from: Size, mode: Mode) -> Size? {
 pub fn start_of(text: Str, at: Size, mode: Mode) -> Size {
   require at <= text.size
   claim result <= at and text.is_boundary(result)
+  claim result == 0 or ends_at(text, result, mode)
+  claim every later in result + 1..at + 1 { not ends_at(text, later, mode) }
 
   for start in reverse 1..at + 1 {
     if text.is_boundary(start) and is_end(text, start, mode) { return start }
