@@ -20,6 +20,8 @@ pub type CallKey = (Text, Text)
 pub data Seat { key: CallKey, side: Side }
 
 pub fn Seat.of(name: Str, partner: Str) -> Seat {
+  claim result.name() == name
+
   if name < partner {
     Seat { key: (name, partner), side: :first }
   } else {
@@ -29,6 +31,17 @@ pub fn Seat.of(name: Str, partner: Str) -> Seat {
 
 pub fn Seat.name(self) -> Str {
   if @side is :first { @key.0 } else { @key.1 }
+}
+
+// Two people who call each other are on opposite sides of one call, and nobody else is in it.
+pub proof fn a_call_has_just_two_people(name: Str, partner: Str, other: Str, their_partner: Str) {
+  require name != partner
+
+  spec mine = Seat.of(name, partner)
+  spec theirs = Seat.of(other, their_partner)
+  claim (theirs == mine) == (other == name and their_partner == partner)
+  claim (theirs.key == mine.key and theirs.side != mine.side)
+    == (other == partner and their_partner == name)
 }
 
 pub data Party {
@@ -76,7 +89,7 @@ fn Call.party_to_edit(self, side: Side) -> edit Party {
 }
 
 // What has to be true of anything that `side` does to a call.
-spec fn respects_other(before: Call, after: Call, side: Side) -> Bool {
+pub spec fn respects_other(before: Call, after: Call, side: Side) -> Bool {
   other = side.other()
   had_turn = before.turn(other) is :yours
 

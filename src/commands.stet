@@ -1,8 +1,8 @@
 // The changes that callers make to the saved state. One that's refused is discarded whole.
 import ./abbreviations { Expansion, Short }
-import ./calls { Seat }
-import ./drafts
-import ./preferences { Mode, Pace }
+import ./calls { CallKey, Seat, respects_other }
+import ./drafts { Draft }
+import ./preferences { Mode, Pace, Preferences }
 import ./state { State }
 
 pub type Command =
@@ -16,17 +16,82 @@ pub type Command =
   | release(Seat)
   | confirm(Seat, number: Size)
 
+// The seat that a command is given from, unless it's only about its caller's settings.
+pub spec fn Command.seat(self) -> Seat? {
+  match self {
+    :set_mode(_, _) | :set_pace(_, _) | :define(_, _, _) | :forget(_, _) => none
+    :edit_draft(seat, _) | :send(seat) | :hold(seat) | :release(seat) | :confirm(seat, _) => seat
+  }
+}
+
+pub spec fn Command.is_from(self, caller: Str) -> Bool {
+  match self {
+    :set_mode(name, _) | :set_pace(name, _) | :define(name, _, _) | :forget(name, _) =>
+      name == caller
+    :edit_draft(seat, _) | :send(seat) | :hold(seat) | :release(seat) | :confirm(seat, _) => {
+      seat.name() == caller
+    }
+  }
+}
+
 // Returns the reply.
 pub fn run(edit state: State, command: Command) -> Text {
+  // Nobody else's settings change.
+  claim every name: Text {
+    command.is_from(name) or state.preferences_of(name) == (old state).preferences_of(name)
+  }
+
+  claim every name: Text, short: Text {
+    command.is_from(name) or state.expansion(name, short) == (old state).expansion(name, short)
+  }
+
+  // No other call changes, and nor does the other side of this one.
+  claim every key: CallKey {
+    if command.seat() is some(seat) and seat.key == key {
+      respects_other((old state).call(key), state.call(key), seat.side)
+    } else {
+      state.call(key) == (old state).call(key)
+    }
+  }
+
+  claim every key: CallKey, number: Int {
+    command.seat()?.key == key or state.message(key, number) == (old state).message(key, number)
+  }
+
+  // The caller gets what they asked for.
+  claim if command is :set_mode(name, mode) {
+    succeeds
+      and state.preferences_of(name) == Preferences { ..(old state).preferences_of(name), mode }
+  }
+
+  claim if command is :set_pace(name, pace) {
+    succeeds
+      and state.preferences_of(name) == Preferences { ..(old state).preferences_of(name), pace }
+  }
+
+  claim if command is :define(name, short, long) { fails or state.expansion(name, short) == long }
+  claim if command is :forget(name, short) { succeeds and state.expansion(name, short) is none }
+  claim if command is :hold(seat) { succeeds and state.turn(seat) is :yours | :next }
+  claim if command is :release(seat) { succeeds and state.turn(seat) is :open | :wait }
+  claim if command is :edit_draft(seat, change) {
+    if edited_draft(old state, seat, change) returns draft {
+      succeeds and state.draft(seat) == draft and state.turn(seat) == (old state).turn(seat)
+    } else {
+      fails
+    }
+  }
+
+  // A draft changes only when its writer edits it or sends it.
+  claim if command is :hold(seat) | :release(seat) | :confirm(seat, _) {
+    state.draft(seat) == (old state).draft(seat)
+  }
+
   match command {
     :set_mode(name, mode) => state.set_mode(name, mode)
     :set_pace(name, pace) => state.set_pace(name, pace)
     :define(name, short, expansion) => state.define(name, short, expansion)
     :forget(name, short) => state.forget(name, short)
-    :edit_draft(seat, change) => {
-      draft = drafts.edited(state.draft(seat), change, short => state.expansion(seat.name(), short))
-      state.set_draft(seat, draft)
-    }
+    :edit_draft(seat, change) => state.set_draft(seat, edited_draft(state, seat, change))
     :send(seat) => {
       text = drafts.finished(state.draft(seat), short => state.expansion(seat.name(), short))
       is_held = state.turn(seat) is :wait | :next
@@ -39,4 +104,19 @@ pub fn run(edit state: State, command: Command) -> Text {
   }
 
   "OK"
+}
+
+fn edited_draft(state: State, seat: Seat, change: drafts.Edit) -> Draft {
+  spec draft = state.draft(seat)
+
+  // Erasing works on the caller's own draft, and nobody else's abbreviations are used on it.
+  claim if change is :back(_) | :back_word | :clear {
+    succeeds and drafts.is_cut_between_characters(draft, result)
+  }
+
+  claim if succeeds and change is :add(text) and state.has_no_abbreviations(seat.name()) {
+    result == draft + text
+  }
+
+  drafts.edited(state.draft(seat), change, short => state.expansion(seat.name(), short))
 }

@@ -34,6 +34,8 @@ pub type Feed {
 // What was written to an earlier connection may never have arrived, so a feed starts after the last
 // message that its reader confirmed.
 pub fn Feed.new(state: State, seat: Seat) -> Feed {
+  claim result.seat == seat
+
   Feed { seat, delivered: state.call(seat.key).party(seat.side).confirmed }
 }
 

@@ -40,6 +40,8 @@ pub type Standing = replaced | alone | with_partner
 
 // Takes the line over from any earlier connection, which may be dead without anyone knowing yet.
 pub fn Lines.enter(edit self, name: Str) -> Ticket {
+  claim every id: Int { (@standing(name, id) is :replaced) == (id != result.id) }
+
   @wake_line_and_partner(name)
   @last_id +%= 1
   @by_name[name] = Line { id: @last_id }
@@ -70,6 +72,9 @@ pub fn Lines.standing(self, name: Str, id: Int) -> Standing {
 }
 
 pub fn Lines.begin_request(edit self, name: Str, id: Int) -> Permit? {
+  claim (result is none) == ((old self).standing(name, id) is :replaced)
+  claim result is none or @is_busy(name)
+
   if not @is_newest(name, id) { return none }
   @busy.add(name)
   Permit { name, id }

@@ -8,6 +8,9 @@ import ./refusal { Refusal }
 import ./state { State }
 
 pub type Session { pub readonly name: Text, feed: Feed? = none, announced: Set<Text> = Set() }
+  // A caller is only ever in their own seat, whether they're reading or writing.
+  claim if @feed is some(open) { open.seat.name() == @name }
+  claim every method { @name == old @name }
 
 // All that a session needs from the saved state.
 pub data View { preferences: Preferences, call: feed.View?, other_callers: List<Text> }
@@ -31,6 +34,16 @@ pub fn Session.accept(
   request: Request,
   is_caller: fn(Str) -> Bool,
 ) -> Action {
+  claim if succeeds and result is :save(command) {
+    command.is_from(@name) and (command.seat() is none or command.seat() == @feed?.seat)
+  }
+
+  claim if succeeds and request is :call(partner) {
+    partner != @name and @feed?.seat == Seat.of(@name, partner)
+  }
+
+  claim request is :call(_) or @feed == old @feed
+
   match request {
     :set_mode(mode) => :save(:set_mode(@name, mode))
     :set_pace(pace) => :save(:set_pace(@name, pace))

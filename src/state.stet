@@ -2,7 +2,7 @@
 import server/saved_state
 import server/store
 import ./abbreviations { Expansion, Short, max_abbreviations }
-import ./calls { Call, CallKey, Seat, Side, Turn }
+import ./calls { Call, CallKey, Seat, Side, Turn, respects_other }
 import ./drafts { Draft }
 import ./preferences { Mode, Pace, Preferences }
 import ./refusal { Refusal }
@@ -70,6 +70,10 @@ pub fn State.set_pace(edit self, name: Str, pace: Pace) {
 
 pub fn State.expansion(self, name: Str, short: Str) -> Expansion? { @expansions.get((name, short)) }
 
+pub spec fn State.has_no_abbreviations(self, name: Str) -> Bool {
+  every short: Text { @expansion(name, short) is none }
+}
+
 pub fn State.abbreviations_of(self, name: Str) -> List<(Text, Expansion)> {
   @expansions.all().under(name).to_list().map(((key, expansion)) => (key.1, expansion))
 }
@@ -117,6 +121,10 @@ pub fn State.release(edit self, seat: Seat) {
 
 // ## Messages
 
+pub spec fn State.message(self, key: CallKey, number: Int) -> Message? {
+  @messages.row((key.0, key.1, number))
+}
+
 // Saves `text` as a side's next message, in place of their draft.
 pub fn State.send(edit self, seat: Seat, text: Draft) {
   // The holder has one more place, so that held replies can't crowd out the message they wait for.
@@ -137,7 +145,51 @@ pub fn State.message_after(self, key: CallKey, number: Size) -> (Size, Message)?
 
 // Records that a side has the messages up to `number`, and forgets those that both sides have.
 pub fn State.confirm(edit self, seat: Seat, number: Size) {
+  claim @calls.differs_only_at(old @calls, seat.key)
+  claim respects_other((old self).call(seat.key), @call(seat.key), seat.side)
+  claim @draft(seat) == (old self).draft(seat)
+
+  // It removes just the messages that both sides have.
+  claim every key: MessageKey {
+    if (key.0, key.1) == seat.key and key.2 <= @call(seat.key).confirmed_by_both() {
+      @messages.row(key) is none
+    } else {
+      @messages.row(key) == (old @messages).row(key)
+    }
+  }
+
   @change_call(seat.key, call => call.confirm(seat.side, number))
-  last = message_key(seat.key, @call(seat.key).confirmed_by_both())
-  for key in @messages.all().under(seat.key).through(last).keys() { @messages.remove(key) }
+  last = bound_at(seat.key, @call(seat.key).confirmed_by_both())
+  keys = @messages.all().under(seat.key).through(last).keys()
+  for done, key in keys {
+    invariant every other: MessageKey {
+      @messages.row(other)
+        == if keys[..done].has(other) { none } else { (old @messages).row(other) }
+    }
+
+    @messages.remove(key)
+  }
+}
+
+// One end of a walk over a call's messages, which the store keeps in the order of their numbers.
+fn bound_at(key: CallKey, number: Int) -> store.Prefix<MessageKey> {
+  claim every other: Int { result.covers((key.0, key.1, other)) == (other == number) }
+  claim every other: Int { result.follows((key.0, key.1, other)) == (other < number) }
+
+  whole = message_key(key, number)
+  prove every other: Int {
+    as_bound(whole).follows((key.0, key.1, other)) == (other < number)
+  } by {
+    numbers_set_the_order(whole, (key.0, key.1, other))
+  }
+
+  as_bound(whole)
+}
+
+fn as_bound(key: MessageKey) -> store.Prefix<MessageKey> { key }
+
+proof fn numbers_set_the_order(one: MessageKey, other: MessageKey) {
+  require one.0 == other.0 and one.1 == other.1
+  claim as_bound(one).covers(other) == (other.2 == one.2)
+  claim as_bound(one).follows(other) == (other.2 < one.2)
 }

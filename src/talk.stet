@@ -21,6 +21,13 @@ pub const options: listener.Options = listener.Options {
 }
 
 pub fn handle_connection(edit connection: listener.Connection, tokens: config.Tokens) {
+  // Each change is made in the name of the caller whose token this connection gave.
+  claim before commands.run(_, command) {
+    any auth_throttle.verify_token_text(_, _, _) returned answer {
+      answer is :valid(caller) and command.is_from(caller)
+    }
+  }
+
   name = sign_in(edit connection, tokens) else return
 
   // One letter can take minutes, so silence never ends a call, even in the middle of a line. TCP
