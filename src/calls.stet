@@ -166,6 +166,8 @@ pub fn Call.last_deliverable(self) -> Size {
 // turn, or their wait for it.
 pub fn Call.send(edit self, side: Side) -> Size {
   claim @turn(side) is :open | :wait and @party(side).draft == ""
+  claim @party(side).last_sent == result
+  claim @party(side).confirmed == (old self).party(side).confirmed
   claim respects_other(old self, self, side)
 
   // No reader can have gone past the new message, and it's held just when its writer has to wait.

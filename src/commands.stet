@@ -1,9 +1,10 @@
 // The changes that callers make to the saved state. One that's refused is discarded whole.
+import unicode
 import ./abbreviations { Expansion, Short }
 import ./calls { CallKey, Seat, respects_other }
 import ./drafts { Draft }
 import ./preferences { Mode, Pace, Preferences }
-import ./state { State }
+import ./state { Message, State }
 
 pub type Command =
   | set_mode(name: Text, Mode)
@@ -81,6 +82,23 @@ pub fn run(edit state: State, command: Command) -> Text {
     }
   }
 
+  // SEND is refused only if the draft is blank or doesn't fit. Otherwise it's saved as a message
+  // that no reader has gone past, and the reply says whether it's held.
+  claim if command is :send(seat) {
+    if finished_draft(old state, seat) returns text and (old state).has_room(seat) {
+      spec number = state.call(seat.key).party(seat.side).last_sent
+      spec is_held = (old state).turn(seat) is :wait | :next
+      succeeds
+        and state.message(seat.key, number) == Message { author: seat.side, text }
+        and state.draft(seat) == ""
+        and number > (old state).call(seat.key).last_deliverable()
+        and (number > state.call(seat.key).last_deliverable()) == is_held
+        and result == if is_held { "OK held" } else { "OK" }
+    } else {
+      fails and state.draft(seat) == (old state).draft(seat)
+    }
+  }
+
   // A draft changes only when its writer edits it or sends it.
   claim if command is :hold(seat) | :release(seat) | :confirm(seat, _) {
     state.draft(seat) == (old state).draft(seat)
@@ -93,7 +111,7 @@ pub fn run(edit state: State, command: Command) -> Text {
     :forget(name, short) => state.forget(name, short)
     :edit_draft(seat, change) => state.set_draft(seat, edited_draft(state, seat, change))
     :send(seat) => {
-      text = drafts.finished(state.draft(seat), short => state.expansion(seat.name(), short))
+      text = finished_draft(state, seat)
       is_held = state.turn(seat) is :wait | :next
       state.send(seat, text)
       if is_held { return "OK held" }
@@ -119,4 +137,14 @@ fn edited_draft(state: State, seat: Seat, change: drafts.Edit) -> Draft {
   }
 
   drafts.edited(state.draft(seat), change, short => state.expansion(seat.name(), short))
+}
+
+fn finished_draft(state: State, seat: Seat) -> Draft {
+  spec draft = state.draft(seat)
+  claim if succeeds { drafts.differs_only_in_last_word(draft, result) }
+  claim if unicode.trim(draft) != "" and state.has_no_abbreviations(seat.name()) {
+    succeeds and result == draft
+  }
+
+  drafts.finished(state.draft(seat), short => state.expansion(seat.name(), short))
 }

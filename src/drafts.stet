@@ -67,6 +67,10 @@ pub fn edited(draft: Draft, change: Edit, look_up: fn(Str) -> Expansion?) -> Dra
   }
 }
 
+pub spec fn differs_only_in_last_word(draft: Str, message: Str) -> Bool {
+  message.bytes.starts_with(draft.bytes[..draft.size - units.last_word(draft).size])
+}
+
 // Returns the message that a draft becomes when it's sent, which finishes its last word.
 pub fn finished(draft: Draft, look_up: fn(Str) -> Expansion?) -> Draft {
   claim if unicode.trim(draft) == "" {
@@ -75,10 +79,7 @@ pub fn finished(draft: Draft, look_up: fn(Str) -> Expansion?) -> Draft {
     succeeds and result == draft
   }
 
-  // Only the last word can change.
-  claim if succeeds {
-    result.bytes.starts_with(draft.bytes[..draft.size - units.last_word(draft).size])
-  }
+  claim if succeeds { differs_only_in_last_word(draft, result) }
 
   if unicode.trim(draft).is_empty() { fail Refusal.empty }
   var text: Text = draft

@@ -48,8 +48,38 @@ pub State is saved_state.Stored {
       was is none or now == was or (now is none and has_arrived)
     })
 
-    tx.guard_rule("a message is kept as it was sent until both sides have confirmed it", are_kept)
+    kept =
+      tx.keeps_rule("a message is kept as it was sent until both sides have confirmed it", are_kept)
+    proved require kept
+
+    are_saved = after.calls.all_changes(before.calls, (key, _, _) => {
+      saves_what_is_sent(before, after, Seat { key, side: :first })
+        and saves_what_is_sent(before, after, Seat { key, side: :second })
+    })
+
+    saved =
+      tx.keeps_rule("a message that a call counts as sent is saved in the same change", are_saved)
+    proved require saved
+
+    are_ahead = after.messages.all_changes(before.messages, (key, was, now) => {
+      call = (key.0, key.1)
+      is_ahead = key.2 > before.call(call).last_deliverable()
+      was is not none
+        or (now is some(new) and is_ahead and after.call(call).party(new.author).last_sent == key.2)
+    })
+
+    ahead = tx.keeps_rule(
+      "a new message is its author's latest, and no reader has gone past it",
+      are_ahead,
+    )
+    proved require ahead
   }
+}
+
+fn saves_what_is_sent(before: State, after: State, seat: Seat) -> Bool {
+  number = after.call(seat.key).party(seat.side).last_sent
+  number == before.call(seat.key).party(seat.side).last_sent
+    or after.messages.get((seat.key.0, seat.key.1, number))?.author == seat.side
 }
 
 // ## Preferences
@@ -125,8 +155,14 @@ pub spec fn State.message(self, key: CallKey, number: Int) -> Message? {
   @messages.row((key.0, key.1, number))
 }
 
+pub spec fn State.has_room(self, seat: Seat) -> Bool {
+  @messages.count_in(:under(seat.key)) < if @turn(seat) is :yours { 1_001 } else { 1_000 }
+}
+
 // Saves `text` as a side's next message, in place of their draft.
 pub fn State.send(edit self, seat: Seat, text: Draft) {
+  claim fails == not (old self).has_room(seat)
+
   // The holder has one more place, so that held replies can't crowd out the message they wait for.
   room = max_kept_messages + (if @turn(seat) is :yours { 1 } else { 0 })
   if @messages.count_under(seat.key) >= room { fail Refusal.full }
