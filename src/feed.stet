@@ -34,12 +34,39 @@ pub type Feed {
 // What was written to an earlier connection may never have arrived, so a feed starts after the last
 // message that its reader confirmed.
 pub fn Feed.new(state: State, seat: Seat) -> Feed {
-  claim result.seat == seat
+  claim result.seat == seat and result.shown == ""
+  claim result.delivered == state.call(seat.key).party(seat.side).confirmed
 
   Feed { seat, delivered: state.call(seat.key).party(seat.side).confirmed }
 }
 
+// Messages come in the order of their numbers, with none left out, and stop short of a held reply.
+// Only then does the other person's draft come, and never during the reader's turn.
+spec fn Feed.comes_next(self, state: State, next: Next) -> Bool {
+  call = state.call(@seat.key)
+  is_up_to_date = state.has_no_messages(@seat.key, @delivered, call.last_deliverable())
+  has_turn = call.turn(@seat.side) is :yours
+  match next {
+    :own_message(number, text) | :their_message(number, text) => {
+      @delivered < number <= call.last_deliverable()
+        and state.has_no_messages(@seat.key, @delivered, number - 1)
+        and state.message(@seat.key, number) is some(message)
+        and message.text == text
+        and (message.author == @seat.side) == (next is :own_message(_, _))
+    }
+    :their_draft(text) => {
+      is_up_to_date and not has_turn and text == call.party(@seat.side.other()).draft
+    }
+    :held => is_up_to_date and has_turn
+  }
+}
+
 pub fn Feed.view(self, state: State, is_partner_here: Bool) -> View {
+  claim @comes_next(state, result.next)
+  claim result.draft == state.draft(@seat) and result.turn == state.turn(@seat)
+  claim (result.partner is :away) == not is_partner_here
+  claim result.turn is not :yours or result.partner is not :typing
+
   call = state.call(@seat.key)
   turn = call.turn(@seat.side)
   their_draft = call.party(@seat.side.other()).draft
@@ -58,6 +85,25 @@ pub fn Feed.view(self, state: State, is_partner_here: Bool) -> View {
 // Returns the lines that are due, as far as the end of one message. Only the other person's text is
 // paced, so a slow reader still hears at once that they should wait.
 pub fn Feed.catch_up(edit self, view: View, preferences: Preferences, now: MonotonicTime) -> Text {
+  // The only text that's cut into pieces is the other person's, as the view has it.
+  claim before pieces.next(_, text, is_final, mode) {
+    mode == preferences.mode and match view.next {
+      :their_message(_, message) => text == message and is_final
+      :their_draft(draft) => text == draft and not is_final
+      :own_message(_, _) | :held => false
+    }
+  }
+
+  // The feed never moves on from a message without telling the reader.
+  claim match view.next {
+    :own_message(number, text) =>
+      @delivered == number and result.ends_with("SAID {number} {text}\n")
+    :their_message(number, _) => {
+      @delivered == old @delivered or (@delivered == number and result.ends_with("END {number}\n"))
+    }
+    :their_draft(_) | :held => @delivered == old @delivered
+  }
+
   notices: List<Text> = [
     "DRAFT {view.draft}\n",
     "TURN {view.turn.name}\n",
@@ -104,6 +150,11 @@ fn Feed.show(
 ) {
   // Whatever is sent leaves the reader with a start of the real text.
   claim @shown == old @shown or text.starts_with(@shown)
+
+  // It stops just when the reader needs time, or when they have all that's ready.
+  claim if (old self).paused_until(preferences.pace, now) is not none { output == old output }
+  claim @paused_until(preferences.pace, now) is not none
+    or pieces.next(@shown, text, is_final, preferences.mode) is none
 
   while @paused_until(preferences.pace, now) is none {
     piece = pieces.next(@shown, text, is_final, preferences.mode) else return

@@ -42,6 +42,10 @@ pub fn Session.accept(
     partner != @name and @feed?.seat == Seat.of(@name, partner)
   }
 
+  claim if succeeds and result is :save(:confirm(_, number)) {
+    @feed is some(open) and number <= open.delivered
+  }
+
   claim request is :call(_) or @feed == old @feed
 
   match request {

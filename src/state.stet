@@ -155,6 +155,12 @@ pub spec fn State.message(self, key: CallKey, number: Int) -> Message? {
   @messages.row((key.0, key.1, number))
 }
 
+pub spec fn State.has_no_messages(self, key: CallKey, after: Int, through: Int) -> Bool {
+  every number: Int {
+    if after < number <= through { @message(key, number) is none }
+  }
+}
+
 pub spec fn State.has_room(self, seat: Seat) -> Bool {
   @messages.count_in(:under(seat.key)) < if @turn(seat) is :yours { 1_001 } else { 1_000 }
 }
@@ -173,9 +179,20 @@ pub fn State.send(edit self, seat: Seat, text: Draft) {
 
 // Returns the call's first message after the one with this number, unless that's held.
 pub fn State.message_after(self, key: CallKey, number: Size) -> (Size, Message)? {
-  last = message_key(key, @call(key).last_deliverable())
-  var later = @messages.all().after(message_key(key, number)).through(last)
+  spec last = @call(key).last_deliverable()
+  claim if result is some((found, message)) {
+    number < found <= last and @message(key, found) == message
+  }
+
+  claim @has_no_messages(key, number, if result is some((found, _)) { found - 1 } else { last })
+
+  end = bound_at(key, @call(key).last_deliverable())
+  var later = @messages.all().under(key).after(bound_at(key, number)).through(end)
   row = try later.next()
+  prove every other: Int {
+    if number < other <= last and @message(key, other) is not none { row.key().2 <= other }
+  }
+
   (row.key().2, row.value())
 }
 
