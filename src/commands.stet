@@ -55,8 +55,13 @@ pub fn run(edit state: State, command: Command) -> Text {
     }
   }
 
+  // A message is only ever added by SEND, or removed by GOT once both sides have it.
   claim every key: CallKey, number: Int {
-    command.seat()?.key == key or state.message(key, number) == (old state).message(key, number)
+    state.message(key, number) == (old state).message(key, number) or match command {
+      :send(seat) => seat.key == key and number == state.call(key).party(seat.side).last_sent
+      :confirm(seat, _) => seat.key == key and number <= state.call(key).confirmed_by_both()
+      else => false
+    }
   }
 
   // The caller gets what they asked for.

@@ -275,7 +275,7 @@ fn act(edit client: Client, edit state: State, edit model: Model, edit rng: rand
   has_abbreviation = model.has_abbreviation[who]
   edit call = model.call(who, client.partner)
   var expected = "OK"
-  line: Text = match rng.below(30) {
+  line: Text = match rng.below(31) {
     0 | 1 | 2 => {
       count = rng.below(3) + 1
       for _ in 0..count { _ = call.drafts[who].pop() }
@@ -317,6 +317,10 @@ fn act(edit client: Client, edit state: State, edit model: Model, edit rng: rand
     13 | 14 => {
       model.has_abbreviation[who] = not has_abbreviation
       if has_abbreviation { "FORGET u" } else { "DEFINE u {meanings[who].join("")}" }
+    }
+    15 => {
+      if has_abbreviation { expected = "DEFINED u {meanings[who].join("")}\nOK" }
+      "LIST"
     }
     else => {
       is_verbatim = rng.below(6) == 0
