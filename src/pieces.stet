@@ -23,6 +23,25 @@ pub fn next(shown: Str, text: Str, is_final: Bool, mode: Mode) -> Piece? {
   // When there are no more, the reader has nothing stale, and has the whole of a sent message.
   claim if result is none { text.starts_with(shown) and (shown == text or not is_final) }
 
+  // A piece adds one word or sentence at most, and stops at the end of it or of the message.
+  claim if mode is not :keys and result is some(piece) and piece.added != "" {
+    spec start = shown.size - piece.removed.size
+    spec stop = start + piece.added.size
+    units.has_no_end_between(text, start, stop, mode)
+      and (units.ends_at(text, stop, mode) or (is_final and stop == text.size))
+  }
+
+  // A finished word or sentence is never kept back.
+  claim if mode is not :keys and result is none {
+    units.has_no_end_between(text, shown.size, text.size + 1, mode)
+  }
+
+  // A correction goes back to the start of a unit, and text that's still right isn't taken back.
+  claim if result is some(piece) and piece.removed != "" {
+    (piece.removed == shown or units.ends_at(text, shown.size - piece.removed.size, mode))
+      and not (text.starts_with(shown) and units.is_between_characters(text, shown.size))
+  }
+
   kept = size_to_keep(shown, text, mode)
   end = units.next_end(text, kept, mode) else if is_final { text.size } else { kept }
   if kept == shown.size and end == kept { return none }
@@ -33,6 +52,11 @@ pub fn next(shown: Str, text: Str, is_final: Bool, mode: Mode) -> Piece? {
 fn size_to_keep(shown: Str, text: Str, mode: Mode) -> Size {
   claim result <= shown.size and result <= text.size
   claim shown.bytes[..result] == text.bytes[..result]
+  claim if text.starts_with(shown) and units.is_between_characters(text, shown.size) {
+    result == shown.size
+  } else {
+    result == 0 or units.ends_at(text, result, mode)
+  }
 
   if text.starts_with(shown) and units.is_between_characters(text, shown.size) { return shown.size }
 

@@ -28,6 +28,11 @@ pub fn handle_connection(edit connection: listener.Connection, tokens: config.To
     }
   }
 
+  // Once a caller has signed in, no wait for their input has a time limit that would end the call.
+  claim before listener.Connection.wait_for_more_input_or(signed_in, _, _, _) {
+    signed_in.idle_timeout == forever and signed_in.read_timeout == forever
+  }
+
   name = sign_in(edit connection, tokens) else return
 
   // One letter can take minutes, so silence never ends a call, even in the middle of a line. TCP

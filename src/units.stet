@@ -30,11 +30,19 @@ pub spec fn ends_at(text: Str, at: Int, mode: Mode) -> Bool {
   0 < at <= text.size and text.is_boundary(at) and is_end(text, at, mode)
 }
 
+pub spec fn has_no_end_between(text: Str, from: Int, to: Int, mode: Mode) -> Bool {
+  every at in from + 1..to { not ends_at(text, at, mode) }
+}
+
 // Returns the end of the first unit that ends after byte `from`, or none if it's still unfinished.
 // `from` has to be between characters.
 pub fn next_end(text: Str, from: Size, mode: Mode) -> Size? {
   require text.is_boundary(from)
   claim if result is some(end) { from < end <= text.size and text.is_boundary(end) }
+  claim if mode is not :keys {
+    (result is none or result is some(end) and ends_at(text, end, mode))
+      and has_no_end_between(text, from, result else text.size + 1, mode)
+  }
 
   // Testing each byte would take quadratic time on a character with thousands of accents.
   if mode is :keys {
@@ -54,7 +62,7 @@ pub fn start_of(text: Str, at: Size, mode: Mode) -> Size {
   require at <= text.size
   claim result <= at and text.is_boundary(result)
   claim result == 0 or ends_at(text, result, mode)
-  claim every later in result + 1..at + 1 { not ends_at(text, later, mode) }
+  claim has_no_end_between(text, result, at + 1, mode)
 
   for start in reverse 1..at + 1 {
     if text.is_boundary(start) and is_end(text, start, mode) { return start }
