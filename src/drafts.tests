@@ -11,13 +11,14 @@ test "backspaces stop at the start of the draft" {
 }
 
 test without_last_word {
-  "I want tea"     => "I want "
-  "I want tea,  "  => "I want "
-  " tea"           => " "
-  "I  want"        => "I  "
-  "tea"            => ""
-  "  "             => ""
-  "你好，我很好。" => "你好，"
+  "I want tea"        => "I want "
+  "I want tea,  "     => "I want "
+  "a b\u{a0}\u{3000}" => "a "
+  " tea"              => " "
+  "I  want"           => "I  "
+  "tea"               => ""
+  "  "                => ""
+  "你好，我很好。"    => "你好，"
 }
 
 // With these, characters run into their neighbors in all the ways that Unicode has.
@@ -56,6 +57,10 @@ test "a draft can be filled to its limit, and no further" {
   expect plain_edit(almost, :add("b")).size == max_message_size
   expect plain_edit(almost, :add("é")) fails :too_long
   expect plain_edit(almost, :add_verbatim("é")) fails :too_long
+}
+
+test "a draft that's all spaces can't be sent, whatever kind they are" {
+  expect finished(each("", " ", "\u{a0}", " \u{3000}"), _ => none) fails :empty
 }
 
 test "an expansion that doesn't fit is refused, and never cut short" {

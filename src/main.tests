@@ -88,6 +88,14 @@ test "a line that's too long ends the connection, even if it's unfinished" {
   })
 }
 
+test "a line can have 8,192 bytes, and no more" {
+  with_server(() => {
+    _ = sign_in("ann", "ann")
+    expect send("ann", "LIST".pad_end(8_192)) == ["OK"]
+    expect send("ann", "LIST".pad_end(8_193)) == ["BYE too_long"]
+  })
+}
+
 test "a shutdown says goodbye, and doesn't wait for a quiet caller" {
   with_server(() => {
     _ = sign_in("ann", "ann")
@@ -151,7 +159,9 @@ test "control characters and broken characters are refused" {
   with_server(() => {
     _ = join("ann", "bo")
     for text in ["", "a\u{8}", "a\tb", "a\rEND 1", "\u{1b}[2J", "\u{85}", "\u{2028}", "\u{202e}"] {
-      expect send("ann", "TYPE {text}") == ["ERR bad_argument"]
+      for start in ["TYPE", "VERBATIM", "DEFINE u"] {
+        expect send("ann", "{start} {text}") == ["ERR bad_argument"]
+      }
     }
 
     expect exchange("ann", concat(["TYPE ", "é".bytes[..1], "\n"])) == ["ERR bad_argument"]
@@ -168,6 +178,25 @@ test "a caller is never timed out, between keys or in the middle of a line" {
     expect exchange("ann", "TYPE ") == []
     wait(72h, jumps: 10)
     expect send("ann", "i") == ["OK", "DRAFT hi"]
+  })
+}
+
+// Either of these would end a slow typist's call, whatever their connection's own limits are.
+expect talk.options.request_read_timeout is none and talk.options.evict_when_full is not :any_idle
+
+test "a client that stops reading has a minute to catch up, and then keeps its draft and its turn" {
+  with_server(() => {
+    _ = join("ann", "bo")
+    _ = send("ann", "HOLD\nTYPE I\nDEFINE a {"x".repeat(1_024)}")
+    _ = write_bytes("ann", "LIST\n".repeat(200), 0s)
+    wait(55s)
+    expect receive("ann").count(line => line == "OK") == 200
+
+    _ = write_bytes("ann", "LIST\n".repeat(200), 0s)
+    wait(3m)
+    expect write_bytes("ann", "", 1s).is_closed()
+    _ = sign_in("tablet", "ann")
+    expect send("tablet", "CALL bo") == ["OK", "DRAFT I", "TURN yours", "PARTNER away"]
   })
 }
 
@@ -379,6 +408,17 @@ test "pace counts characters, however many bytes they take, and both halves of a
   })
 }
 
+test "the next piece comes as soon as it's due" {
+  with_server(() => {
+    start_call("words")
+    _ = send("bo", "PACE 120")
+    _ = write_bytes("ann", "TYPE one two \n", 0s)
+    typed_at = checkpoint().at
+    _ = scenarios.write_bytes_until("bo", "", 5s, reply => reply.bytes().contains("TEXT two "))
+    expect 2_000 <= checkpoint().at - typed_at <= 2_200
+  })
+}
+
 test "a slow reader is spared text that was changed before they reached it" {
   with_server(() => {
     start_call("words")
@@ -500,6 +540,8 @@ test "a connection that's replaced while its output is stuck doesn't act on its 
 
     expect receive("bo").last() == "BYE replaced"
     expect receive("tablet") == []
+    close("ann")
+    expect receive("tablet") == ["PARTNER away"]
   })
 }
 
@@ -562,6 +604,7 @@ test "a reply can be read after its writer's token is withdrawn" {
     send_sigterm()
     start(["TOKENS=ann:{token("ann")}"])
     expect spoken(join("ann", "cy")) == ["TEXT bye", "END 1"]
+    expect send("ann", "CALL bo") == ["ERR no_such_caller"]
   })
 }
 

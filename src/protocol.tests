@@ -1,6 +1,11 @@
 test "a command with the wrong argument is refused" {
   line = each(
     "SEND now",
+    "CLEAR 2",
+    "BACKWORD 2",
+    "HOLD on",
+    "RELEASE me",
+    "LIST all",
     "BACK two",
     "PACE",
     "PACE -1",

@@ -1,6 +1,8 @@
 const ann = Seat.of("ann", "bo")
 const bo = Seat.of("bo", "ann")
 
+expect max_kept_messages == 1_000 and max_abbreviations == 1_000  // as NOTES.md says
+
 test "a full call refuses a message and keeps its draft, until both sides confirm one" {
   var state = State {}
   for _ in 0..max_kept_messages { state.send(ann, "hi") }
@@ -61,5 +63,5 @@ test "someone with a full list of abbreviations can still change one" {
   for i in 0..max_abbreviations { state.define("ann", "a{i}", "word") }
   expect state.define("ann", "new", "word") fails :full
   expect state.define("ann", "a0", "other") succeeds
-  expect state.define("anna", "new", "word") succeeds
+  expect state.define(each("an", "anna"), "new", "word") succeeds
 }

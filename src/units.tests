@@ -21,6 +21,7 @@ test marked {
   "See Dr. Lee (e.g. today). O", :sentences => "See Dr. Lee (e.g. today). |"
   "He said \"no!\" then.  Ok. ", :sentences => "He said \"no!\" |then. | Ok. |"
   "你好，我很好。谢", :sentences            => "你好，我很好。|"
+  "好吗？好！谢", :sentences                => "好吗？|好！|"
   "मैं ठीक हूँ। आप", :sentences                 => "मैं ठीक हूँ। |"
 }
 
