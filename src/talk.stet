@@ -20,8 +20,16 @@ pub const options: listener.Options = listener.Options {
   files_per_connection: 0,
 }
 
+spec fn has_signed_in_as(name: Str) -> Bool {
+  any auth_throttle.verify_token_text(_, _, _) returned answer {
+    answer is :valid(caller) and caller == name
+  }
+}
+
 pub fn handle_connection(edit connection: listener.Connection, tokens: config.Tokens) {
-  // Each change is made in the name of the caller whose token this connection gave.
+  // Whatever is shown or changed is for the caller whose token this connection gave.
+  claim before Session.view(reader, _, _) { has_signed_in_as(reader.name) }
+  claim before Session.accept(asker, _, _, _) { has_signed_in_as(asker.name) }
   claim before commands.run(_, command) {
     any auth_throttle.verify_token_text(_, _, _) returned answer {
       answer is :valid(caller) and command.is_from(caller)
