@@ -64,6 +64,9 @@ pub fn run(edit state: State, command: Command) -> Text {
     }
   }
 
+  // A reply says nothing of anyone's text.
+  claim if succeeds and command is not :send(_) { result == "OK" }
+
   // The caller gets what they asked for.
   claim if command is :set_mode(name, mode) {
     succeeds
@@ -75,7 +78,18 @@ pub fn run(edit state: State, command: Command) -> Text {
       and state.preferences_of(name) == Preferences { ..(old state).preferences_of(name), pace }
   }
 
-  claim if command is :define(name, short, long) { fails or state.expansion(name, short) == long }
+  claim if command is :define(name, short, long) {
+    if (old state).can_define(name, short) {
+      succeeds and state.expansion(name, short) == long
+    } else {
+      fails
+    }
+  }
+
+  claim if command is :confirm(seat, number) {
+    succeeds and state.confirmed(seat) == max(number, (old state).confirmed(seat))
+  }
+
   claim if command is :forget(name, short) { succeeds and state.expansion(name, short) is none }
   claim if command is :hold(seat) { succeeds and state.turn(seat) is :yours | :next }
   claim if command is :release(seat) { succeeds and state.turn(seat) is :open | :wait }

@@ -35,7 +35,7 @@ pub type Feed {
 // message that its reader confirmed.
 pub fn Feed.new(state: State, seat: Seat) -> Feed {
   claim result.seat == seat and result.shown == ""
-  claim result.delivered == state.call(seat.key).party(seat.side).confirmed
+  claim result.delivered == state.confirmed(seat)
 
   Feed { seat, delivered: state.call(seat.key).party(seat.side).confirmed }
 }

@@ -108,6 +108,10 @@ pub fn State.abbreviations_of(self, name: Str) -> List<(Text, Expansion)> {
   @expansions.all().under(name).to_list().map(((key, expansion)) => (key.1, expansion))
 }
 
+pub spec fn State.can_define(self, name: Str, short: Str) -> Bool {
+  @expansion(name, short) is not none or @expansions.count_in(:under(name)) < 1_000
+}
+
 pub fn State.define(edit self, name: Str, short: Short, expansion: Expansion) {
   is_new = not @expansions.has((name, short))
   if is_new and @expansions.count_under(name) >= max_abbreviations { fail Refusal.full }
@@ -123,6 +127,8 @@ pub fn State.call(self, key: CallKey) -> Call { @calls.get(key) else Call() }
 pub fn State.draft(self, seat: Seat) -> Draft { @call(seat.key).party(seat.side).draft }
 
 pub fn State.turn(self, seat: Seat) -> Turn { @call(seat.key).turn(seat.side) }
+
+pub spec fn State.confirmed(self, seat: Seat) -> Size { @call(seat.key).party(seat.side).confirmed }
 
 // Returns the people who have written to `name`, or are writing.
 pub fn State.callers_of(self, name: Str) -> List<Text> {
@@ -201,6 +207,7 @@ pub fn State.confirm(edit self, seat: Seat, number: Size) {
   claim @calls.differs_only_at(old @calls, seat.key)
   claim respects_other((old self).call(seat.key), @call(seat.key), seat.side)
   claim @draft(seat) == (old self).draft(seat)
+  claim @confirmed(seat) == max(number, (old self).confirmed(seat))
 
   // It removes just the messages that both sides have.
   claim every key: MessageKey {
