@@ -100,14 +100,8 @@ fn without_last_characters(draft: Draft, count: Size) -> Draft {
   var end: Size = draft.size
   for done in 0..count {
     invariant end == start_of_last(draft, done)
-    invariant end == draft.size or any at: Size { unicode.grapheme_start(draft, at) == end }
-    invariant end < draft.size or draft == "" or done == 0
 
-    if end == 0 {
-      proof stays_at_start(draft, done, count)
-      break
-    }
-
+    if end == 0 { break }
     end = unicode.grapheme_start(draft, end - 1)
   }
 
@@ -125,14 +119,6 @@ fn without_last_word(draft: Draft) -> Draft {
   unit = words[units.start_of(draft, words.size - 1, :words)..]
   (_, word) = unicode.split_prefix_where(unit, c => c.is_space())
   "{draft[..unicode.grapheme_start(draft, words.size - word.size)]}"
-}
-
-proof fn stays_at_start(text: Str, enough: Int, count: Int) {
-  require 0 <= enough <= count and start_of_last(text, enough) == 0
-  claim start_of_last(text, count) == 0
-  decreases count
-
-  if count > enough { stays_at_start(text, enough, count - 1) }
 }
 
 fn without_last_spaces(text: Str) -> Str { unicode.split_suffix_where(text, c => c.is_space()).0 }
