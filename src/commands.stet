@@ -146,11 +146,12 @@ pub fn run(edit state: State, command: Command) -> Text {
 fn edited_draft(state: State, seat: Seat, change: drafts.Edit) -> Draft {
   spec draft = state.draft(seat)
 
-  // Erasing works on the caller's own draft, and nobody else's abbreviations are used on it.
-  claim if change is :back(_) | :back_word | :clear {
-    succeeds and drafts.is_cut_between_characters(draft, result)
-  }
+  // It's that edit of the caller's own draft, so all that drafts.edited claims holds here too.
+  claim before drafts.edited(start, asked, _) { start == draft and asked == change }
+  claim if succeeds { last drafts.edited returned text and text == result }
+  claim if fails { drafts.edited failed _ }
 
+  // Nobody else's abbreviations are used.
   claim if succeeds and change is :add(text) and state.has_no_abbreviations(seat.name()) {
     result == draft + text
   }

@@ -78,6 +78,13 @@ pub fn Session.accept(
 fn Session.open_feed(self) -> Feed { @feed else fail Refusal.no_call }
 
 pub fn Session.view(self, state: State, is_partner_here: Bool) -> View {
+  claim result.preferences == state.preferences_of(@name)
+  claim if @feed is some(open) {
+    result.call == open.view(state, is_partner_here)
+  } else {
+    result.call is none
+  }
+
   View {
     preferences: state.preferences_of(@name),
     call: @feed.map(open => open.view(state, is_partner_here)),
