@@ -20,6 +20,8 @@ SPEC.md is a short brief, so these were decided here. The owner may want other a
 6. A reply that the relay accepted is never lost, even if it's held, a link drops or the relay
    crashes.
 7. Text comes in the units that I chose, and no faster than my pace.
+8. Nobody outside my call gets or changes its text, and nobody else changes my settings or my
+   abbreviations.
 
 ## Other rules
 - A word ends at a space, or at Chinese or Japanese punctuation. A sentence ends at a space after a
@@ -30,6 +32,7 @@ SPEC.md is a short brief, so these were decided here. The owner may want other a
 - A piece is sent whole, and the next waits for as long as that one takes at the reader's pace. A
   correction counts both its halves. Only `TEXT` and `FIX` are paced, but `END` and `SAID` keep their
   places among them.
+- The first piece after a `CALL` comes at once, whatever the pace.
 - A reader who is behind gets the text as it now stands, and not the slips that were mended meanwhile.
 - An abbreviation is expanded when its word ends, and may have quotes, brackets or closing
   punctuation around it. A first capital carries over, and otherwise case has to match. A backspace
@@ -45,4 +48,6 @@ SPEC.md is a short brief, so these were decided here. The owner may want other a
   of the turn. After that `SEND` gets `ERR full`, and the draft stays.
 - A connection is closed after 60 s of silence before `HELLO`, or if it takes in none of a backlog of
   output for 60 s, or if its link is dead. The draft and the turn are kept.
+- A new connection is welcomed only once the one it replaces has finished any command that it had
+  begun. The old one's later input is ignored.
 - What someone wrote can still be read after their token is withdrawn.
