@@ -22,6 +22,8 @@ test typed {
   "menu u-turn @u u.k. " => "menu u-turn @u u.k. "
   "ty  "                 => "thank u  "
   "好，brb。"            => "好，be right back。"
+  "u؟ u، u। "            => "you؟ you، you। "
+  "„u“ 《u》 "           => "„you“ 《you》 "
 }
 
 test is_valid_short {

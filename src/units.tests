@@ -23,6 +23,9 @@ test marked {
   "你好，我很好。谢", :sentences            => "你好，我很好。|"
   "好吗？好！谢", :sentences                => "好吗？|好！|"
   "मैं ठीक हूँ। आप", :sentences                 => "मैं ठीक हूँ। |"
+  "Ask “Dr. Lee” now. O", :sentences        => "Ask “Dr. Lee” now. |"
+  "„Nein!“ Dann", :sentences                => "„Nein!“ |"
+  "သွားမယ်။ ဟ", :sentences                    => "သွားမယ်။ |"
 }
 
 test start_of {
