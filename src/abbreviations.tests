@@ -1,3 +1,5 @@
+import ./samples
+
 table sample(short: Str) -> Expansion? {
   "brb" => "be right back"
   "u"   => "you"
@@ -31,4 +33,18 @@ test is_valid_short {
   ";ad" => true
   "a b" => false
   "dr." => false
+}
+
+test "an abbreviation is expanded beside any language's quotes, brackets and closing punctuation" {
+  expect samples.opening_marks().filter(mark => typed("{mark}u ") != "{mark}you ") == []
+
+  closing = samples.closing_marks() + samples.having("Terminal_Punctuation")
+  expect closing.filter(mark => typed("u{mark} ") != "you{mark} ") == []
+}
+
+test "whatever can end a sentence can follow an abbreviation" {
+  stops = samples.having("Punctuation")
+    .filter(mark => { units.next_end("u{mark} ", 0, :sentences) is not none })
+
+  expect stops.filter(mark => typed("u{mark} ") != "you{mark} ") == []
 }

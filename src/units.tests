@@ -1,3 +1,5 @@
+import ./samples
+
 // Returns the finished units of `text`, each followed by a bar.
 fn marked(text: Str, mode: Mode) -> Text {
   var output = "", from: Size = 0
@@ -34,4 +36,15 @@ test start_of {
   "I want tea", 6, :words     => 2
   "Hi. I want", 9, :sentences => 4
   "ae\u{301}", 2, :keys       => 1
+}
+
+test "any language's full stop ends a sentence, and no comma or colon does" {
+  ending =
+    samples.having("Terminal_Punctuation").filter(mark => marked("a{mark} ", :sentences) != "")
+  expect ending == samples.having("Sentence_Terminal")
+}
+
+test "quotes and brackets neither hide the end of a sentence nor make one of a short form" {
+  expect samples.closing_marks().filter(mark => marked("No!{mark} ", :sentences) == "") == []
+  expect samples.opening_marks().filter(mark => marked("{mark}Dr. ", :sentences) != "") == []
 }
