@@ -24,9 +24,9 @@ SPEC.md is a short brief, so these were decided here. The owner may want other a
    abbreviations.
 
 ## Other rules
-- A word ends at a space, or at Chinese or Japanese punctuation. A sentence ends at a space after a
-  mark such as `.`, `!` or `?`, or straight after `。`, `！` or `？`. A few short forms, such as "Dr."
-  and "e.g.", don't end one. `SEND` finishes both.
+- A word ends at a space, or at Chinese or Japanese punctuation. A sentence ends at a space after `…`
+  or any language's `.`, `!` or `?`, with or without closing quotes and brackets, or straight after
+  `。`, `！` or `？`. A few short forms, such as "Dr." and "e.g.", don't end one. `SEND` finishes both.
 - A correction covers whole units, from the first that changed. It doesn't wait for the replacement
   to be typed.
 - A piece is sent whole, and the next waits for as long as that one takes at the reader's pace. A
@@ -34,9 +34,10 @@ SPEC.md is a short brief, so these were decided here. The owner may want other a
   places among them.
 - The first piece after a `CALL` comes at once, whatever the pace.
 - A reader who is behind gets the text as it now stands, and not the slips that were mended meanwhile.
-- An abbreviation is expanded when its word ends, and may have quotes, brackets or closing
-  punctuation around it. A first capital carries over, and otherwise case has to match. A backspace
-  then erases one character of the expansion.
+- An abbreviation is expanded when its word ends, and may have any language's quotes, brackets or
+  closing punctuation around it. Those can't be at its own edges, but braces can. A first capital
+  carries over, and otherwise case has to match. A backspace then erases one character of the
+  expansion.
 - Messages that were sent before a turn began still reach its holder. The other side's draft, its
   corrections, `PARTNER typing` and `RING` all wait until the turn ends.
 - The other side's `SAID` for a held reply also waits, so that both get the same order.

@@ -1,15 +1,12 @@
 // Expands a caller's own abbreviations, each as its word is finished.
 import unicode
+import ./marks
 import ./units
 
 pub const max_abbreviations = 1_000  // for one caller
 
 pub type Short = Text where 1 <= it.size <= 64
 pub type Expansion = Text where 1 <= it.size <= 1_024
-
-// Only these may stand around an abbreviation, so "u" is left alone in "u-turn", "@u" and "menu".
-const opening_marks = "\"'([“‘«¿¡「『（"
-const closing_marks = "\"')]”’»」』）.,!?;:…"
 
 // Whether this could be typed as one word, and so could ever be expanded.
 pub fn is_valid_short(short: Str) -> Bool {
@@ -39,9 +36,10 @@ pub fn expand_last_word(edit draft: Text, look_up: fn(Str) -> Expansion?) {
   draft.add(replacement)
 }
 
+// Only these marks may stand around an abbreviation, so "u" is left alone in "u-turn" and "@u".
 fn split_marks(word: Str) -> (Str, Str, Str) {
-  (opening, rest) = unicode.split_prefix_where(word, c => units.is_among(c, opening_marks))
-  (middle, closing) = unicode.split_suffix_where(rest, c => units.is_among(c, closing_marks))
+  (opening, rest) = unicode.split_prefix_where(word, marks.can_open)
+  (middle, closing) = unicode.split_suffix_where(rest, marks.can_follow_word)
   (opening, middle, closing)
 }
 

@@ -19,6 +19,7 @@ test typed {
   "brb"                  => "brb"
   "brb  u"               => "be right back  u"
   "Brb, (u?) "           => "Be right back, (you?) "
+  "¿u? ¡u! u… "          => "¿you? ¡you! you… "
   "Éc "                  => "École "
   "BRB ot OT "           => "BRB ot occupational therapist "
   "menu u-turn @u u.k. " => "menu u-turn @u u.k. "
@@ -29,10 +30,12 @@ test typed {
 }
 
 test is_valid_short {
-  "w/"  => true
-  ";ad" => true
-  "a b" => false
-  "dr." => false
+  "w/"    => true
+  ";ad"   => true
+  "\{ad}" => true
+  "’em"   => true
+  "a b"   => false
+  "dr."   => false
 }
 
 test "an abbreviation is expanded beside any language's quotes, brackets and closing punctuation" {

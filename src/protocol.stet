@@ -56,11 +56,13 @@ fn parse_definition(argument: Str) -> Request {
   (short, rest) = argument.cut(' ')
   expansion = unicode.trim(rest else "")
   if expansion.is_empty() { fail Refusal.bad_argument }
+  if not abbreviations.is_valid_short(short) { fail Refusal.bad_argument }
   :define(parse_short(short), Expansion.of(expansion) else fail Refusal.too_long)
 }
 
+// This takes any word, so that whatever was saved can be forgotten, even if DEFINE would refuse it.
 fn parse_short(word: Str) -> Short {
-  if word.is_empty() or not abbreviations.is_valid_short(word) { fail Refusal.bad_argument }
+  if word.is_empty() or word.has(' ') { fail Refusal.bad_argument }
   Short.of(word) else fail Refusal.too_long
 }
 

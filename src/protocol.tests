@@ -24,4 +24,9 @@ test "an abbreviation and its expansion can each be as long as their limit, and 
   expect parse("DEFINE a {"b".repeat(1_025)}") fails :too_long
 }
 
+test "a short form can be forgotten even if it can't be defined" {
+  expect parse("DEFINE 【u】 you") fails :bad_argument
+  expect parse("FORGET 【u】") == :forget("【u】")
+}
+
 test "typed text keeps all of its spaces" { expect parse("TYPE  a  ") == :edit_draft(:add(" a  ")) }

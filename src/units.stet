@@ -3,14 +3,12 @@
 // Whether a unit ends somewhere depends only on the text before that place, so a word or a sentence
 // can be delivered as soon as it's typed, with no wait for the next one.
 import unicode
+import ./marks
 import ./preferences { Mode }
 
 // Chinese and Japanese put no space after their punctuation.
 const unspaced_stops = "。！？"
 const unspaced_pauses = "，、；："
-
-const stops = ".!?…‼؟۔।॥።։"
-const closing_marks = "\"')]”’»」』）"
 
 // These end in a full stop, but seldom end a sentence.
 const short_forms: List<Text> = ["mr.", "mrs.", "ms.", "dr.", "prof.", "st.", "vs.", "e.g.", "i.e."]
@@ -20,7 +18,7 @@ pub fn ends_word(c: Char) -> Bool {
   c.is_space() or is_among(c, unspaced_stops) or is_among(c, unspaced_pauses)
 }
 
-pub fn is_among(c: Char, set: Str) -> Bool { set.chars.any(member => member == c) }
+fn is_among(c: Char, set: Str) -> Bool { set.chars.any(member => member == c) }
 
 // Returns what follows the last character that ends a word.
 pub fn last_word(text: Str) -> Str { unicode.split_suffix_where(text, c => not ends_word(c)).1 }
@@ -97,9 +95,9 @@ fn finishes_sentence(text: Str) -> Bool {
   (before, last) = split_last(text) else return false
   if not last.is_space() { return is_among(last, unspaced_stops) }
 
-  word = unicode.trim_where(last_word(before), c => c == '(' or is_among(c, closing_marks))
+  word = unicode.trim_where(last_word(before), c => marks.can_open(c) or marks.can_close(c))
   (_, mark) = split_last(word) else return false
-  is_among(mark, stops) and not short_forms.has(word.lower_ascii())
+  marks.is_stop(mark) and not short_forms.has(word.lower_ascii())
 }
 
 // Returns all but the last code point, and that one.

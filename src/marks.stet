@@ -1,0 +1,34 @@
+// Says what part a character plays in text, for both units and abbreviations. The answers come from
+// Unicode's tables, since a list written by hand leaves out somebody's language.
+import unicode
+
+// Each is a flat list of ascending ranges, with the first and last code point of each.
+const quotes = ranges_of("Quotation_Mark")
+const stops = ranges_of("Sentence_Terminal")
+const stops_and_pauses = ranges_of("Terminal_Punctuation")
+
+// A quote may open or close, since languages differ on which way it faces. But ’ at the start of a
+// word is an apostrophe, and braces aren't prose, so either can be part of an abbreviation.
+pub fn can_open(c: Char) -> Bool {
+  is_bracket = unicode.category(c) is :open_punctuation
+  (is_bracket or is_in(c, quotes) or c is '¿' | '¡') and c is not '’' | '{'
+}
+
+pub fn can_close(c: Char) -> Bool {
+  (unicode.category(c) is :close_punctuation or is_in(c, quotes)) and c != '}'
+}
+
+// Such as a full stop or a question mark.
+pub fn is_stop(c: Char) -> Bool { is_in(c, stops) or c == '…' }
+
+// Such as a stop, a comma or a closing quote.
+pub fn can_follow_word(c: Char) -> Bool { is_stop(c) or is_in(c, stops_and_pauses) or can_close(c) }
+
+fn ranges_of(property: Str) -> List<Int> {
+  unicode.property_ranges(property) else panic("Unicode has this property")
+}
+
+fn is_in(c: Char, ranges: [Int]) -> Bool {
+  at = ranges.partition_point(bound => bound < Int(c))
+  at % 2 == 1 or ranges.get(at) == Int(c)
+}
