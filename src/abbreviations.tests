@@ -16,17 +16,18 @@ fn typed(text: Str) -> Text {
 }
 
 test typed {
-  "brb"                  => "brb"
-  "brb  u"               => "be right back  u"
-  "Brb, (u?) "           => "Be right back, (you?) "
-  "¿u? ¡u! u… "          => "¿you? ¡you! you… "
-  "Éc "                  => "École "
-  "BRB ot OT "           => "BRB ot occupational therapist "
-  "menu u-turn @u u.k. " => "menu u-turn @u u.k. "
-  "ty  "                 => "thank u  "
-  "好，brb。"            => "好，be right back。"
-  "u؟ u، u। "            => "you؟ you، you। "
-  "„u“ 《u》 "           => "„you“ 《you》 "
+  "brb"                   => "brb"
+  "brb  u"                => "be right back  u"
+  "Brb, (u?) "            => "Be right back, (you?) "
+  "¿u? ¡u! u… "           => "¿you? ¡you! you… "
+  "u‼\u{fe0f} \u{200c}u " => "you‼\u{fe0f} \u{200c}you "
+  "Éc "                   => "École "
+  "BRB ot OT "            => "BRB ot occupational therapist "
+  "menu u-turn @u u.k. "  => "menu u-turn @u u.k. "
+  "ty  "                  => "thank u  "
+  "好，brb。"             => "好，be right back。"
+  "u؟ u، u। "             => "you؟ you، you। "
+  "„u“ 《u》 "            => "„you“ 《you》 "
 }
 
 test is_valid_short {

@@ -16,6 +16,7 @@ test without_last_word {
   "a b\u{a0}\u{3000}" => "a "
   " tea"              => " "
   "I  want"           => "I  "
+  "I \u{200c}want"    => "I \u{200c}"
   "tea"               => ""
   "  "                => ""
   "你好，我很好。"    => "你好，"
@@ -61,6 +62,10 @@ test "a draft can be filled to its limit, and no further" {
 
 test "a draft that's all spaces can't be sent, whatever kind they are" {
   expect finished(each("", " ", "\u{a0}", " \u{3000}"), _ => none) fails :empty
+}
+
+test "a draft with nothing to see can't be sent" {
+  expect finished(each("\u{200b}", " \u{200d}", "\u{fe0f}"), _ => none) fails :empty
 }
 
 test "an expansion that doesn't fit is refused, and never cut short" {

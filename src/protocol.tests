@@ -13,6 +13,7 @@ test "a command with the wrong argument is refused" {
     "CALL",
     "DEFINE dr. doctor",
     "DEFINE  x",
+    "DEFINE x \u{200b}",
     "FORGET a b",
   )
   expect parse(line) fails :bad_argument

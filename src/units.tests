@@ -20,6 +20,7 @@ test marked {
   "你好，我很好。 谢", :words               => "你好，|我很好。|"
   "Hi. Are you there? Good", :sentences     => "Hi. |Are you there? |"
   "Well… ¿Dr. Lee? Y", :sentences           => "Well… |¿Dr. Lee? |"
+  "Help‼\u{fe0f} I", :sentences             => "Help‼\u{fe0f} |"
   "Take 2.5 mg.", :sentences                => ""
   "See Dr. Lee (e.g. today). O", :sentences => "See Dr. Lee (e.g. today). |"
   "He said \"no!\" then.  Ok. ", :sentences => "He said \"no!\" |then. | Ok. |"
