@@ -1,5 +1,4 @@
 // The changes that callers make to the saved state. One that's refused is discarded whole.
-import unicode
 import ./abbreviations { Expansion, Short }
 import ./calls { CallKey, Seat, respects_other }
 import ./drafts { Draft }
@@ -162,7 +161,7 @@ fn edited_draft(state: State, seat: Seat, change: drafts.Edit) -> Draft {
 fn finished_draft(state: State, seat: Seat) -> Draft {
   spec draft = state.draft(seat)
   claim if succeeds { drafts.differs_only_in_last_word(draft, result) }
-  claim if unicode.trim(draft) != "" and state.has_no_abbreviations(seat.name()) {
+  claim if drafts.shows_something(draft) and state.has_no_abbreviations(seat.name()) {
     succeeds and result == draft
   }
 

@@ -71,9 +71,14 @@ pub spec fn differs_only_in_last_word(draft: Str, message: Str) -> Bool {
   message.bytes.starts_with(draft.bytes[..draft.size - units.last_word(draft).size])
 }
 
+// Whether a reader would see anything of `text`.
+pub spec fn shows_something(text: Str) -> Bool {
+  any c in text.chars { not c.is_space() and not unicode.is_default_ignorable(c) }
+}
+
 // Returns the message that a draft becomes when it's sent, which finishes its last word.
 pub fn finished(draft: Draft, look_up: fn(Str) -> Expansion?) -> Draft {
-  claim if unicode.trim(draft) == "" {
+  claim if not shows_something(draft) {
     fails
   } else if every short: Text { look_up(short) is none } {
     succeeds and result == draft

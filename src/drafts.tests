@@ -1,3 +1,6 @@
+import ./preferences
+import ./samples
+
 fn plain_edit(draft: Draft, change: Edit) -> Draft { edited(draft, change, _ => none) }
 
 test "a backspace removes one whole character, whatever it's made of" {
@@ -51,6 +54,57 @@ test "erasing leaves whole characters, however they're joined" (picks: Picks, co
 
   kept = characters(plain_edit(draft, :back_word))
   expect kept == all.first_items(kept.size)
+}
+
+const modifiers = samples.having("Join_Control") + samples.having("Variation_Selector")
+const prose: List<Text> = ["a", "u", " ", " ", ".", "‼", "。", "，", "(", "”"]
+
+// Each pick is a piece of prose, and perhaps a modifier to follow it. Inside a word, one would be
+// part of the spelling.
+fn with_modifiers(picks: [(u8, u16?)]) -> Text {
+  var text = ""
+  for (pick, modifier) in picks {
+    part = prose[Int(pick) % prose.size]
+    text.add(part)
+    if modifier is some(index) and part != "a" and part != "u" {
+      text.push_char(modifiers[Int(index) % modifiers.size])
+    }
+  }
+
+  text
+}
+
+fn as_seen(text: Str) -> Text {
+  text.chars.filter(c => not modifiers.has(c)).map(c => "{c}").join("")
+}
+
+fn units_as_seen(text: Str, mode: preferences.Mode) -> List<Text> {
+  var found = List<Text>(), from: Size = 0
+  while units.next_end(text, from, mode) is some(end) {
+    found.push(as_seen(text[from..end]))
+    from = end
+  }
+
+  found
+}
+
+type ProsePicks = List<(u8, u16?)> where it.size <= 40
+
+test "drafts that look the same are split, erased and expanded in the same way" (
+  picks: ProsePicks,
+) {
+  draft: Draft = with_modifiers(picks)
+  plain: Draft = as_seen(draft)
+  for mode in preferences.Mode.all {
+    expect units_as_seen(draft, mode) == units_as_seen(plain, mode)
+  }
+
+  expect as_seen(plain_edit(draft, :back_word)) == plain_edit(plain, :back_word)
+  expect as_seen(edited("", :add(draft), u_means_you)) == edited("", :add(plain), u_means_you)
+}
+
+fn u_means_you(short: Str) -> Expansion? {
+  if short == "u" { "you" } else { none }
 }
 
 test "a draft can be filled to its limit, and no further" {
