@@ -41,7 +41,10 @@ SPEC.md is a short brief, so these were decided here. The owner may want other a
 - Messages that were sent before a turn began still reach its holder. The other side's draft, its
   corrections, `PARTNER typing` and `RING` all wait until the turn ends.
 - The other side's `SAID` for a held reply also waits, so that both get the same order.
-- `SEND` also gives up a place as next. A blank draft can't be sent.
+- `SEND` also gives up a place as next. A draft of only spaces and invisible characters is blank.
+  It can't be sent, and an expansion can't be blank either.
+- A joiner, a non-joiner or a variation selector after a space or a mark makes no difference to
+  words, sentences or abbreviations.
 - Text can't have control characters, including tabs, or marks that change its direction.
 - A message may have 4,096 bytes, a line 8,192, an abbreviation 64 and its expansion 1,024. A caller
   may have 1,000 abbreviations. An edit that doesn't fit is refused whole.

@@ -38,9 +38,13 @@ pub fn expand_last_word(edit draft: Text, look_up: fn(Str) -> Expansion?) {
 
 // Only these marks may stand around an abbreviation, so "u" is left alone in "u-turn" and "@u".
 fn split_marks(word: Str) -> (Str, Str, Str) {
-  (opening, rest) = unicode.split_prefix_where(word, marks.can_open)
-  (middle, closing) = unicode.split_suffix_where(rest, marks.can_follow_word)
-  (opening, middle, closing)
+  (opening, rest) = unicode.split_prefix_where(word, c => marks.can_open(c) or marks.is_modifier(c))
+  (_, tail) =
+    unicode.split_suffix_where(rest, c => marks.can_follow_word(c) or marks.is_modifier(c))
+
+  // A modifier straight after the word is part of its spelling, as in "❤️".
+  (_, closing) = unicode.split_prefix_where(tail, marks.is_modifier)
+  (opening, rest[..rest.size - closing.size], closing)
 }
 
 // A capital at the start carries over, so "Brb" gives "Be right back". "BRB" is a different word.

@@ -1,12 +1,13 @@
 import ./samples
 
 table sample(short: Str) -> Expansion? {
-  "brb" => "be right back"
-  "u"   => "you"
-  "ty"  => "thank u"
-  "OT"  => "occupational therapist"
-  "éc"  => "école"
-  else  => none
+  "brb"       => "be right back"
+  "u"         => "you"
+  "ty"        => "thank u"
+  "OT"        => "occupational therapist"
+  "éc"        => "école"
+  "❤\u{fe0f}" => "love"
+  else        => none
 }
 
 fn typed(text: Str) -> Text {
@@ -21,6 +22,7 @@ test typed {
   "Brb, (u?) "            => "Be right back, (you?) "
   "¿u? ¡u! u… "           => "¿you? ¡you! you… "
   "u‼\u{fe0f} \u{200c}u " => "you‼\u{fe0f} \u{200c}you "
+  "❤\u{fe0f}! "           => "love! "
   "Éc "                   => "École "
   "BRB ot OT "            => "BRB ot occupational therapist "
   "menu u-turn @u u.k. "  => "menu u-turn @u u.k. "

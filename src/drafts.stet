@@ -1,6 +1,7 @@
 // The message that a caller is composing, and the edits that they can make to it.
 import unicode
 import ./abbreviations { Expansion }
+import ./marks
 import ./refusal { Refusal }
 import ./units
 
@@ -86,7 +87,7 @@ pub fn finished(draft: Draft, look_up: fn(Str) -> Expansion?) -> Draft {
 
   claim if succeeds { differs_only_in_last_word(draft, result) }
 
-  if unicode.trim(draft).is_empty() { fail Refusal.empty }
+  if marks.is_blank(draft) { fail Refusal.empty }
   var text: Text = draft
   abbreviations.expand_last_word(edit text, look_up)
   Draft.of(text) else fail Refusal.too_long
@@ -122,8 +123,10 @@ fn without_last_word(draft: Draft) -> Draft {
   words = without_last_spaces(draft)
   if words.is_empty() { return "" }
   unit = words[units.start_of(draft, words.size - 1, :words)..]
-  (_, word) = unicode.split_prefix_where(unit, c => c.is_space())
+  (_, word) = unicode.split_prefix_where(unit, is_spacing)
   "{draft[..unicode.grapheme_start(draft, words.size - word.size)]}"
 }
 
-fn without_last_spaces(text: Str) -> Str { unicode.split_suffix_where(text, c => c.is_space()).0 }
+fn without_last_spaces(text: Str) -> Str { unicode.split_suffix_where(text, is_spacing).0 }
+
+fn is_spacing(c: Char) -> Bool { c.is_space() or marks.is_modifier(c) }

@@ -6,6 +6,7 @@ import unicode
 const quotes = ranges_of("Quotation_Mark")
 const stops = ranges_of("Sentence_Terminal")
 const stops_and_pauses = ranges_of("Terminal_Punctuation")
+const selectors = ranges_of("Variation_Selector")
 
 // A quote may open or close, since languages differ on which way it faces. But ’ at the start of a
 // word is an apostrophe, and braces aren't prose, so either can be part of an abbreviation.
@@ -23,6 +24,15 @@ pub fn is_stop(c: Char) -> Bool { is_in(c, stops) or c == '…' }
 
 // Such as a stop, a comma or a closing quote.
 pub fn can_follow_word(c: Char) -> Bool { is_stop(c) or is_in(c, stops_and_pauses) or can_close(c) }
+
+// A joiner, a non-joiner or a variation selector only changes how its neighbor is drawn. A space or
+// a mark that has one after it is still that space or mark.
+pub fn is_modifier(c: Char) -> Bool { c is '\u{200c}' | '\u{200d}' or is_in(c, selectors) }
+
+// Whether there's nothing in `text` to see or hear.
+pub fn is_blank(text: Str) -> Bool {
+  text.chars.all(c => c.is_space() or unicode.is_default_ignorable(c))
+}
 
 fn ranges_of(property: Str) -> List<Int> {
   unicode.property_ranges(property) else panic("Unicode has this property")

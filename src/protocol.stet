@@ -2,6 +2,7 @@
 import unicode
 import ./abbreviations { Expansion, Short }
 import ./drafts
+import ./marks
 import ./preferences { Mode, Pace }
 import ./refusal { Refusal }
 
@@ -55,7 +56,7 @@ fn alone(take request: Request, argument: Str) -> Request {
 fn parse_definition(argument: Str) -> Request {
   (short, rest) = argument.cut(' ')
   expansion = unicode.trim(rest else "")
-  if expansion.is_empty() { fail Refusal.bad_argument }
+  if marks.is_blank(expansion) { fail Refusal.bad_argument }
   if not abbreviations.is_valid_short(short) { fail Refusal.bad_argument }
   :define(parse_short(short), Expansion.of(expansion) else fail Refusal.too_long)
 }

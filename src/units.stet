@@ -75,6 +75,11 @@ pub fn is_between_characters(text: Str, at: Size) -> Bool { unicode.grapheme_sta
 fn is_end(text: Str, at: Size, mode: Mode) -> Bool {
   require text.is_boundary(at)
 
+  // Without this shortcut, a long run of modifiers would be searched again from each of them.
+  if mode is not :keys and text.decode_char(at) is some((next, _)) and marks.is_modifier(next) {
+    return false
+  }
+
   is_finished = match mode {
     :keys => true
     :words => finishes_word(text[..at])
@@ -95,15 +100,20 @@ fn finishes_sentence(text: Str) -> Bool {
   (before, last) = split_last(text) else return false
   if not last.is_space() { return is_among(last, unspaced_stops) }
 
-  word = unicode.trim_where(last_word(before), c => marks.can_open(c) or marks.can_close(c))
+  word = unicode.trim_where(last_word(before), c => {
+    marks.can_open(c) or marks.can_close(c) or marks.is_modifier(c)
+  })
+
   (_, mark) = split_last(word) else return false
   marks.is_stop(mark) and not short_forms.has(word.lower_ascii())
 }
 
-// Returns all but the last code point, and that one.
+// Finds the last code point that isn't a modifier, and returns the text before it, and that one.
 fn split_last(text: Str) -> (Str, Char)? {
   for at in reverse 0..text.size {
-    if text.is_boundary(at) { return (text[..at], (try text.decode_char(at)).0) }
+    if not text.is_boundary(at) { continue }
+    (last, _) = try text.decode_char(at)
+    if not marks.is_modifier(last) { return (text[..at], last) }
   }
 
   none
