@@ -92,6 +92,7 @@ test "a line can have 8,192 bytes, and no more" {
   with_server(() => {
     _ = sign_in("ann", "ann")
     expect send("ann", "LIST".pad_end(8_192)) == ["OK"]
+    expect send("ann", "LIST".pad_end(8_192) + "\r") == ["OK"]
     expect send("ann", "LIST".pad_end(8_193)) == ["BYE too_long"]
   })
 }
