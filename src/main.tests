@@ -97,6 +97,18 @@ test "a line can have 8,192 bytes, and no more" {
   })
 }
 
+test "a line gets the same answer however it ends, and however its last bytes arrive" {
+  with_server(() => {
+    size = each(4, 8_191, 8_192, 8_193)
+    line = "LIST".pad_end(size) + each("\n", "\r\n")
+    cut = line.size - each(0..=3)
+    _ = sign_in("ann", "ann")
+    var replies = exchange("ann", line[..cut])
+    if replies.is_empty() { replies = exchange("ann", line[cut..]) }
+    expect replies == [if size <= 8_192 { "OK" } else { "BYE too_long" }]
+  })
+}
+
 test "a shutdown says goodbye, and doesn't wait for a quiet caller" {
   with_server(() => {
     _ = sign_in("ann", "ann")
