@@ -105,9 +105,9 @@ fn converse(
 // keep flowing to a caller who is partway through a line.
 fn take_line(edit connection: listener.Connection) -> List<u8>? {
   (start, rest) = connection.buffered().cut('\n')
-  if start.size > max_line_size { fail listener.EndReason.too_long }
-  if rest is none { return none }
   line = copy (start.strip_suffix("\r") else start)
+  if line.size > max_line_size { fail listener.EndReason.too_long }
+  if rest is none { return none }
   connection.skip(start.size + 1)
   line
 }
