@@ -9,6 +9,9 @@ SPEC.md is a short brief, so these were decided here. The owner may want other a
   is being composed, which the reader may already have been given in part.
 - **How many people are in a call?** Two, since the brief speaks of "both sides".
 - **Who may call?** Anyone that the provider has given a token may call anyone else who has one.
+- **Should a caller be shown their own held replies when they reconnect?** Here they aren't, so a
+  client has to give `SEND` by itself, as README.md says, and a person may think that their reply is
+  gone. The alternative is a new notice, which every client would have to know.
 
 ## Rules that must always hold
 1. Once everything is delivered, we both have the same text in the same order, whatever our modes.

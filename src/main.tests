@@ -374,6 +374,22 @@ test "a turn, its draft and the held replies outlast days of silence and a power
   })
 }
 
+test "a client that gives SEND by itself can tell after a dropped link whether its reply is held" {
+  with_server(() => {
+    start_call("words")
+    _ = send("ann", "HOLD")
+    _ = send("bo", "TYPE tea?")
+    has_arrived = each(false, true)
+    _ = write_bytes("bo", if has_arrived { "SEND\n" } else { "SEND" }, 0s)
+    wait(1s)
+    close("bo")
+
+    expect join("bo", "ann").has(if has_arrived { "DRAFT " } else { "DRAFT tea?" })
+    if not has_arrived { _ = send("bo", "SEND") }
+    expect spoken(send("ann", "RELEASE")) == ["TEXT tea?", "END 2"]
+  })
+}
+
 test "when both ask for the turn at once, one has it and the other is next" {
   with_server(() => {
     start_call("words")
