@@ -15,7 +15,7 @@ const modes: List<Text> = ["keys", "words", "sentences"]
 
 fn token(caller: Int) -> Text { "{caller}-0123456789abcdef" }
 
-fn start_relay(port: net.Port) -> exec.Child {
+fn start_relay(port: net.Port, setup: Str = "true") -> exec.Child {
   program = Env.get("PROGRAM") else panic("PROGRAM isn't set")
   tokens = List.filled_by(caller_count, i => "caller{i}:{token(i)}").join(",")
 
@@ -24,7 +24,7 @@ fn start_relay(port: net.Port) -> exec.Child {
     "TOKENS={tokens}",
     "sh",
     "-c",
-    `umask 0 && exec "$0" "$@"`,
+    "{setup} && " + `umask 0 && exec "$0" "$@"`,
     copy Str(program),
     "--listen",
     "127.0.0.1:{port}",
@@ -116,6 +116,26 @@ fn saved_files_are_private() {
   for entry in entries { expect_private(entry.path) }
 }
 
+// With this few files, the relay has no room for all of the callers.
+fn a_full_relay_keeps_those_it_has(port: net.Port) {
+  relay = start_relay(port, setup: "ulimit -n 128")
+  var typist = Client(port, 0, "words"), sockets = List<net.Conn>()
+  typist.connection.send("TYPE I wa")
+  typist.connection.flush()
+
+  for caller in 1..caller_count {
+    socket = net.connect("127.0.0.1", port)
+    var connection = listener.wrap_outgoing(socket.id(), 60s)
+    connection.send("HELLO {token(caller)}\n")
+    if connection.read_line(100) == "BYE full".bytes { break }
+    sockets.push(socket)
+  }
+
+  if sockets.size == caller_count - 1 { panic("nobody was turned away") }
+  typist.request("nt")
+  if exec.stop(relay, :term, 10s) is not :exited(0) { panic("the relay didn't stop cleanly") }
+}
+
 fn main() {
   port = settings.port("PORT") else panic("PORT isn't set")
   relay = start_relay(port)
@@ -149,4 +169,5 @@ fn main() {
   }
 
   if exec.stop(restarted, :term, 10s) is not :exited(0) { panic("the relay didn't stop cleanly") }
+  a_full_relay_keeps_those_it_has(port)
 }
