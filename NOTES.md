@@ -12,6 +12,23 @@ SPEC.md is a short brief, so these were decided here. The owner may want other a
 - **Should a caller be shown their own held replies when they reconnect?** Here they aren't, so a
   client has to give `SEND` by itself, as README.md says, and a person may think that their reply is
   gone. The alternative is a new notice, which every client would have to know.
+- **Should a word be expanded a second time?** Here it is, whenever it's finished again. If `mum`
+  means "my mum", then `mum`, a space, `BACK` and `. ` give "my my mum. ". `SEND` also expands a last
+  word that was typed with `VERBATIM`. The alternative is to save how much of a draft is settled.
+- **Should a turn be able to end on a full disk?** Here only `GOT` works then, and any other change
+  gets `BYE down`, so that later keys don't act on the wrong text. Held replies are safe, but can't
+  be read until there's room. The alternative is to let `RELEASE` through as well.
+- **Should each caller have a quota?** Here only each call has one, of about 4 MB. So one caller who
+  writes to everyone can fill the store, and messages to someone who never returns are kept for good.
+- **Can a ring be dismissed?** Here it can't while the other person has a draft or the turn, so a
+  stray key rings at every sign-in, even after their token is withdrawn.
+- **May a very slow client be disconnected?** Here it is, once megabytes of output are waiting and it
+  reads less than about 360 KB a minute, even if its caller is composing. Setting a `PACE` keeps
+  text from piling up. The alternative is no limit, so that a stuck client keeps its place.
+- **Should short tokens be refused?** Here they only get a warning, and wrong guesses aren't limited
+  from a local or private address, which is where a TLS proxy would be.
+- **Is a blank braille cell (U+2800) a space?** Here it isn't, so a client that sends braille patterns
+  has to send ordinary spaces, or a reader of words gets nothing until `SEND`.
 
 ## Rules that must always hold
 1. Once everything is delivered, we both have the same text in the same order, whatever our modes.
@@ -42,7 +59,8 @@ SPEC.md is a short brief, so these were decided here. The owner may want other a
   carries over, and otherwise case has to match. A backspace then erases one character of the
   expansion.
 - Messages that were sent before a turn began still reach its holder. The other side's draft, its
-  corrections, `PARTNER typing` and `RING` all wait until the turn ends.
+  corrections, `PARTNER typing` and `RING` all wait until the turn ends. `RING` waits only while the
+  holder has that call open.
 - The other side's `SAID` for a held reply also waits, so that both get the same order.
 - `SEND` also gives up a place as next. A draft of only spaces and invisible characters is blank.
   It can't be sent, and an expansion can't be blank either.
@@ -53,8 +71,8 @@ SPEC.md is a short brief, so these were decided here. The owner may want other a
   may have 1,000 abbreviations. An edit that doesn't fit is refused whole.
 - A call keeps up to 1,000 messages that either side has yet to confirm, and one more for the holder
   of the turn. After that `SEND` gets `ERR full`, and the draft stays.
-- A connection is closed after 60 s of silence before `HELLO`, or if it takes in none of a backlog of
-  output for 60 s, or if its link is dead. The draft and the turn are kept.
+- A connection is closed after 60 s of silence before `HELLO`, or if it takes in almost none of a
+  backlog of output for 60 s, or if its link is dead. The draft and the turn are kept.
 - A new connection is welcomed only once the one it replaces has finished any command that it had
   begun. The old one's later input is ignored.
 - What someone wrote can still be read after their token is withdrawn.
