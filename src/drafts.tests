@@ -96,6 +96,8 @@ test "drafts that look the same are split, erased and expanded in the same way" 
   draft: Draft = with_modifiers(picks)
   plain: Draft = as_seen(draft)
   for mode in preferences.Mode.all {
+    // ‼ is an emoji, and a joiner makes one character of two emoji.
+    if mode is :keys and draft.contains("‼\u{200d}‼") { continue }
     expect units_as_seen(draft, mode) == units_as_seen(plain, mode)
   }
 

@@ -14,6 +14,7 @@ fn marked(text: Str, mode: Mode) -> Text {
 test marked {
   "", :keys                                 => ""
   "he\u{301} 🇳🇿🇦🇺👩‍🦽", :keys                 => "h|e\u{301}| |🇳🇿|🇦🇺|👩‍🦽|"
+  "‼\u{200d}‼", :keys                       => "‼\u{200d}‼|"
   "don't go, it's 3.5 k", :words            => "don't |go, |it's |3.5 |"
   "  a   b ", :words                        => "  a |  b |"
   "a \u{301}b ", :words                     => "a \u{301}b |"
