@@ -524,6 +524,44 @@ test "a very long word can be typed" {
   })
 }
 
+// ## Settled text
+
+fn start_call_with_abbreviations() {
+  start_call("words")
+  _ = send("ann", "DEFINE mum my mum\nDEFINE ms my sister")
+}
+
+test "an expansion isn't expanded again, unless its word is typed afresh" {
+  with_server(() => {
+    start_call_with_abbreviations()
+    expect send("ann", "TYPE Ring mum \nBACK\nTYPE . ").last() == "DRAFT Ring my mum. "
+    expect send("ann", "CLEAR\nTYPE mum \nBACK 2\nTYPE m ").last() == "DRAFT my mum "
+    expect send("ann", "BACKWORD\nTYPE mum ").last() == "DRAFT my my mum "
+  })
+}
+
+test "verbatim text is sent as it was given, even after a crash, and the next draft is fresh" {
+  with_server(() => {
+    start_call_with_abbreviations()
+    _ = send("ann", "VERBATIM I have ms")
+    scenarios.kill()
+    start([])
+    close("ann")
+    _ = join("ann", "bo")
+    expect spoken(send("ann", "SEND")) == ["SAID 1 I have ms"]
+    expect spoken(send("ann", "TYPE ms\nSEND")) == ["SAID 2 my sister"]
+  })
+}
+
+test "a short form is expanded only if none of it is settled" {
+  with_server(() => {
+    start_call_with_abbreviations()
+    expect send("ann", "VERBATIM (\nTYPE ms) ").last() == "DRAFT (my sister) "
+    expect send("ann", "CLEAR\nTYPE msx \nBACK 2\nTYPE  ").last() == "DRAFT my sister "
+    expect send("ann", "CLEAR\nVERBATIM m\nTYPE s ").last() == "DRAFT ms "
+  })
+}
+
 // ## Presence
 
 test "a caller is told when the other person comes, types and goes" {
