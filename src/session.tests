@@ -19,6 +19,7 @@ data Said { author: Int, text: Text }
 // One call. Its lists have a place for everyone, but only two are used.
 type Conversation {
   drafts: List<List<Text>> = List.filled(names.size, []),
+  fresh_counts: List<Size> = List.filled(names.size, 0),  // a draft's last keys that aren't settled
   confirmed_counts: List<Size> = List.filled(names.size, 0),
   transcript: List<Said> = [],
   held: List<Said> = [],
@@ -38,7 +39,9 @@ fn Model.call(self, one: Int, other: Int) -> edit Conversation {
 fn Conversation.finish_word(edit self, who: Int) {
   edit draft = @drafts[who]
   start = (draft.find_last_where(key => key == " ") else -1) + 1
-  if draft.get(start) == "u" and draft[start + 1..].all(key => key == ".") {
+  is_fresh = draft.size - start <= @fresh_counts[who]
+  if is_fresh and draft.get(start) == "u" and draft[start + 1..].all(key => key == ".") {
+    @fresh_counts[who] = draft[start + 1..].size
     draft = draft[..start] + meanings[who] + draft[start + 1..]
   }
 }
@@ -46,12 +49,17 @@ fn Conversation.finish_word(edit self, who: Int) {
 fn Conversation.press(edit self, who: Int, key: Text, expands: Bool) {
   if expands and key == " " { @finish_word(who) }
   @drafts[who].push(key)
+  @fresh_counts[who] += 1
+}
+
+fn Conversation.erase_key(edit self, who: Int) {
+  _ = @drafts[who].pop()
+  if @fresh_counts[who] > 0 { @fresh_counts[who] -= 1 }
 }
 
 fn Conversation.erase_word(edit self, who: Int) {
-  edit draft = @drafts[who]
-  while draft.last() == " " { _ = draft.pop() }
-  while draft.last() is some(key) and key != " " { _ = draft.pop() }
+  while @drafts[who].last() == " " { @erase_key(who) }
+  while @drafts[who].last() is some(key) and key != " " { @erase_key(who) }
 }
 
 fn Conversation.hold(edit self, who: Int) {
@@ -72,6 +80,7 @@ fn Conversation.send(edit self, who: Int, expands: Bool) -> Text {
   if @drafts[who].all(key => key == " ") { return "ERR empty" }
   if expands { @finish_word(who) }
   said = Said { author: who, text: replace(edit @drafts[who], []).join("") }
+  @fresh_counts[who] = 0
   is_held = @holder is some(holder) and holder != who
   if is_held { @held.push(said) } else { @transcript.push(said) }
   @release(who)
@@ -278,7 +287,7 @@ fn act(edit client: Client, edit state: State, edit model: Model, edit rng: rand
   line: Text = match rng.below(31) {
     0 | 1 | 2 => {
       count = rng.below(3) + 1
-      for _ in 0..count { _ = call.drafts[who].pop() }
+      for _ in 0..count { call.erase_key(who) }
       "BACK {count}"
     }
     3 => {
@@ -286,7 +295,7 @@ fn act(edit client: Client, edit state: State, edit model: Model, edit rng: rand
       "BACKWORD"
     }
     4 => {
-      call.drafts[who].clear()
+      while not call.drafts[who].is_empty() { call.erase_key(who) }
       "CLEAR"
     }
     5 | 6 => {
@@ -326,6 +335,7 @@ fn act(edit client: Client, edit state: State, edit model: Model, edit rng: rand
       is_verbatim = rng.below(6) == 0
       keys = List.filled_by(rng.below(4) + 1, _ => keyboard[rng.below(keyboard.size)])
       for key in keys { call.press(who, key, has_abbreviation and not is_verbatim) }
+      if is_verbatim { call.fresh_counts[who] = 0 }
       "{if is_verbatim { "VERBATIM" } else { "TYPE" }} {keys.join("")}"
     }
   }
