@@ -12,9 +12,6 @@ SPEC.md is a short brief, so these were decided here. The owner may want other a
 - **Should a caller be shown their own held replies when they reconnect?** Here they aren't, so a
   client has to give `SEND` by itself, as README.md says, and a person may think that their reply is
   gone. The alternative is a new notice, which every client would have to know.
-- **Should a word be expanded a second time?** Here it is, whenever it's finished again. If `mum`
-  means "my mum", then `mum`, a space, `BACK` and `. ` give "my my mum. ". `SEND` also expands a last
-  word that was typed with `VERBATIM`. The alternative is to save how much of a draft is settled.
 - **Should a turn be able to end on a full disk?** Here only `GOT` works then, and any other change
   gets `BYE down`, so that later keys don't act on the wrong text. Held replies are safe, but can't
   be read until there's room. The alternative is to let `RELEASE` through as well.
@@ -42,6 +39,7 @@ SPEC.md is a short brief, so these were decided here. The owner may want other a
 7. Text comes in the units that I chose, and no faster than my pace.
 8. Nobody outside my call gets or changes its text, and nobody else changes my settings or my
    abbreviations.
+9. Text that I gave verbatim, or that came from an expansion, changes only when I erase it.
 
 ## Other rules
 - A word ends at a space, or at Chinese or Japanese punctuation. A sentence ends at a space after `…`
@@ -58,6 +56,10 @@ SPEC.md is a short brief, so these were decided here. The owner may want other a
   closing punctuation around it. Those can't be at its own edges, but braces can. A first capital
   carries over, and otherwise case has to match. A backspace then erases one character of the
   expansion.
+- After an expansion or a `VERBATIM`, the draft is settled up to the end of the text that it added,
+  which leaves out any marks after an expansion. Erasing leaves what remains as settled as it was, and
+  what `TYPE` adds next is fresh. A short form is expanded only if none of it is settled. That's saved
+  with the draft, and nothing is settled in a draft that was saved without it.
 - Messages that were sent before a turn began still reach its holder. The other side's draft, its
   corrections, `PARTNER typing` and `RING` all wait until the turn ends. `RING` waits only while the
   holder has that call open.

@@ -13,27 +13,39 @@ pub fn is_valid_short(short: Str) -> Bool {
   not short.chars.any(c => units.ends_word(c)) and split_marks(short).1 == short
 }
 
-// Adds typed text to a draft. An expansion isn't searched for more abbreviations.
-pub fn type_into(edit draft: Text, typed: Str, look_up: fn(Str) -> Expansion?) {
+// Adds typed text to a draft, whose first `settled` bytes are never expanded.
+pub fn type_into(edit draft: Text, edit settled: Size, typed: Str, look_up: fn(Str) -> Expansion?) {
+  require settled <= draft.size
   spec has_none = every short: Text { look_up(short) is none }
-  claim if has_none { draft == old draft + typed }
+  claim if has_none { draft == old draft + typed and settled == old settled }
+  claim old settled <= settled <= draft.size
+  claim draft.bytes[..old settled] == (old draft).bytes[..old settled]
+  claim (old draft + typed).bytes.ends_with(draft.bytes[settled..])
 
   for c in typed.chars {
-    invariant if has_none { draft + _rest == old draft + typed }
+    invariant if has_none {
+      draft + _rest == old draft + typed and settled == old settled
+    }
 
-    if units.ends_word(c) { expand_last_word(edit draft, look_up) }
+    invariant old settled <= settled <= draft.size
+    invariant draft.bytes[..old settled] == (old draft).bytes[..old settled]
+    invariant (old draft + typed).bytes.ends_with(draft.bytes[settled..] + _rest.bytes)
+
+    if units.ends_word(c) { expand_last_word(edit draft, edit settled, look_up) }
     draft.push_char(c)
   }
 }
 
-pub fn expand_last_word(edit draft: Text, look_up: fn(Str) -> Expansion?) {
-  word = units.last_word(draft)
-  (opening, short, closing) = split_marks(word)
+// An expansion settles the draft up to its own end, so it isn't searched for more abbreviations.
+pub fn expand_last_word(edit draft: Text, edit settled: Size, look_up: fn(Str) -> Expansion?) {
+  (_, short, closing) = split_marks(units.last_word(draft))
+  start = draft.size - closing.size - short.size
+  if start < settled { return }
   expansion = expansion_of(short, look_up) else return
-  replacement = "{opening}{expansion}{closing}"
-  start = draft.size - word.size
+  replacement = "{expansion}{closing}"
   draft.truncate(start)
   draft.add(replacement)
+  settled = start + expansion.size
 }
 
 // Only these marks may stand around an abbreviation, so "u" is left alone in "u-turn" and "@u".

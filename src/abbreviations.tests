@@ -11,8 +11,8 @@ table sample(short: Str) -> Expansion? {
 }
 
 fn typed(text: Str) -> Text {
-  var draft = ""
-  type_into(edit draft, text, sample)
+  var draft = "", settled: Size = 0
+  type_into(edit draft, edit settled, text, sample)
   draft
 }
 

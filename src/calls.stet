@@ -1,6 +1,6 @@
 // A call between two people. It lasts from one connection to the next.
 import server/store
-import ./drafts { Draft }
+import ./drafts { Draft, MessageText }
 
 pub type Side = first | second
 
@@ -45,10 +45,11 @@ pub proof fn a_call_has_just_two_people(name: Str, partner: Str, other: Str, the
 }
 
 pub data Party {
-  draft: Draft = "",
+  draft: MessageText = "",
+  settled: Size = 0,    // how many bytes of the draft are settled
   last_sent: Size = 0,  // the number of this side's latest message
   confirmed: Size = 0,  // This side has every message up to this number.
-}
+} where settled <= draft.size
 
 // Taking the turn reserves the next number for the holder's message. A reply is saved like any
 // other message, but gets a later number, and readers stop at the reserved one until the turn ends.
@@ -104,11 +105,16 @@ pub spec fn respects_other(before: Call, after: Call, side: Side) -> Bool {
     and after.last_deliverable() >= before.last_deliverable()
 }
 
+pub fn Call.draft(self, side: Side) -> Draft {
+  Draft { text: @party(side).draft, settled: @party(side).settled }
+}
+
 pub fn Call.set_draft(edit self, side: Side, draft: Draft) {
-  claim @party(side).draft == draft
+  claim @draft(side) == draft
   claim respects_other(old self, self, side)
 
-  @party_to_edit(side).draft = draft
+  edit party = @party_to_edit(side)
+  party = Party { ..party, draft: draft.text, settled: draft.settled }
 }
 
 // ## The turn
@@ -165,7 +171,7 @@ pub fn Call.last_deliverable(self) -> Size {
 // Empties a side's draft, and returns the number of the message that it becomes. That ends their
 // turn, or their wait for it.
 pub fn Call.send(edit self, side: Side) -> Size {
-  claim @turn(side) is :open | :wait and @party(side).draft == ""
+  claim @turn(side) is :open | :wait and @draft(side) == Draft {}
   claim @party(side).last_sent == result
   claim @party(side).confirmed == (old self).party(side).confirmed
   claim respects_other(old self, self, side)
@@ -188,7 +194,7 @@ pub fn Call.send(edit self, side: Side) -> Size {
     @last_number
   }
 
-  @party_to_edit(side).draft = ""
+  @set_draft(side, Draft {})
   @party_to_edit(side).last_sent = number
   @release(side)
   number
@@ -197,7 +203,7 @@ pub fn Call.send(edit self, side: Side) -> Size {
 pub fn Call.confirm(edit self, side: Side, number: Size) {
   require number <= @last_deliverable()
   claim @party(side).confirmed == max(number, (old self).party(side).confirmed)
-  claim @party(side).draft == (old self).party(side).draft and @turn(side) == (old self).turn(side)
+  claim @draft(side) == (old self).draft(side) and @turn(side) == (old self).turn(side)
   claim respects_other(old self, self, side)
 
   @party_to_edit(side).confirmed = max(@party(side).confirmed, number)

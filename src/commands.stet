@@ -1,7 +1,7 @@
 // The changes that callers make to the saved state. One that's refused is discarded whole.
 import ./abbreviations { Expansion, Short }
 import ./calls { CallKey, Seat, respects_other }
-import ./drafts { Draft }
+import ./drafts { Draft, MessageText }
 import ./preferences { Mode, Pace, Preferences }
 import ./state { Message, State }
 
@@ -108,7 +108,7 @@ pub fn run(edit state: State, command: Command) -> Text {
       spec is_held = (old state).turn(seat) is :wait | :next
       succeeds
         and state.message(seat.key, number) == Message { author: seat.side, text }
-        and state.draft(seat) == ""
+        and state.draft(seat) == Draft {}
         and number > (old state).call(seat.key).last_deliverable()
         and (number > state.call(seat.key).last_deliverable()) == is_held
         and result == if is_held { "OK held" } else { "OK" }
@@ -152,17 +152,18 @@ fn edited_draft(state: State, seat: Seat, change: drafts.Edit) -> Draft {
 
   // Nobody else's abbreviations are used.
   claim if succeeds and change is :add(text) and state.has_no_abbreviations(seat.name()) {
-    result == draft + text
+    result.text == draft.text + text
   }
 
   drafts.edited(state.draft(seat), change, short => state.expansion(seat.name(), short))
 }
 
-fn finished_draft(state: State, seat: Seat) -> Draft {
+fn finished_draft(state: State, seat: Seat) -> MessageText {
   spec draft = state.draft(seat)
-  claim if succeeds { drafts.differs_only_in_last_word(draft, result) }
-  claim if drafts.shows_something(draft) and state.has_no_abbreviations(seat.name()) {
-    succeeds and result == draft
+  claim if succeeds { drafts.differs_only_in_last_word(draft.text, result) }
+  claim if succeeds { drafts.keeps_settled_text(draft, result) }
+  claim if drafts.shows_something(draft.text) and state.has_no_abbreviations(seat.name()) {
+    succeeds and result == draft.text
   }
 
   drafts.finished(state.draft(seat), short => state.expansion(seat.name(), short))

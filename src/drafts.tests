@@ -1,7 +1,9 @@
 import ./preferences
 import ./samples
 
-fn plain_edit(draft: Draft, change: Edit) -> Draft { edited(draft, change, _ => none) }
+fn plain_edit(text: MessageText, change: Edit) -> MessageText {
+  edited(Draft { text }, change, _ => none).text
+}
 
 test "a backspace removes one whole character, whatever it's made of" {
   character = each("a", "é", "e\u{301}\u{323}", "🇳🇿", "👩🏽‍🦽", "👨‍👩‍👧", "\u{1112}\u{1161}\u{11ab}", "क्षि")
@@ -48,7 +50,7 @@ fn characters(text: Str) -> List<Text> { unicode.graphemes(text).map(each => "{e
 
 // The claims trust the library to find a character's start from behind. This goes from the front.
 test "erasing leaves whole characters, however they're joined" (picks: Picks, count: u8) {
-  draft: Draft = picks.map(pick => parts[Int(pick) % parts.size]).join("")
+  draft: MessageText = picks.map(pick => parts[Int(pick) % parts.size]).join("")
   all = characters(draft)
   expect plain_edit(draft, :back(count)) == all.first_items(max(all.size - count, 0)).join("")
 
@@ -93,8 +95,8 @@ type ProsePicks = List<(u8, u16?)> where it.size <= 40
 test "drafts that look the same are split, erased and expanded in the same way" (
   picks: ProsePicks,
 ) {
-  draft: Draft = with_modifiers(picks)
-  plain: Draft = as_seen(draft)
+  draft: MessageText = with_modifiers(picks)
+  plain: MessageText = as_seen(draft)
   for mode in preferences.Mode.all {
     // ‼ is an emoji, and a joiner makes one character of two emoji.
     if mode is :keys and draft.contains("‼\u{200d}‼") { continue }
@@ -102,30 +104,36 @@ test "drafts that look the same are split, erased and expanded in the same way" 
   }
 
   expect as_seen(plain_edit(draft, :back_word)) == plain_edit(plain, :back_word)
-  expect as_seen(edited("", :add(draft), u_means_you)) == edited("", :add(plain), u_means_you)
+  expect as_seen(typed(draft).text) == typed(plain).text
 }
 
 fn u_means_you(short: Str) -> Expansion? {
   if short == "u" { "you" } else { none }
 }
 
+fn typed(text: Str) -> Draft { edited(Draft {}, :add(text), u_means_you) }
+
+test "an expansion settles the draft up to its own end, and not the marks after it" {
+  expect typed("a (u) b") == Draft { text: "a (you) b", settled: "a (you".size }
+}
+
 test "a draft can be filled to its limit, and no further" {
-  almost: Draft = "a".repeat(max_message_size - 1)
+  almost: MessageText = "a".repeat(max_message_size - 1)
   expect plain_edit(almost, :add("b")).size == max_message_size
   expect plain_edit(almost, :add("é")) fails :too_long
   expect plain_edit(almost, :add_verbatim("é")) fails :too_long
 }
 
 test "a draft that's all spaces can't be sent, whatever kind they are" {
-  expect finished(each("", " ", "\u{a0}", " \u{3000}"), _ => none) fails :empty
+  expect finished(Draft { text: each("", " ", "\u{a0}", " \u{3000}") }, _ => none) fails :empty
 }
 
 test "a draft with nothing to see can't be sent" {
-  expect finished(each("\u{200b}", " \u{200d}", "\u{fe0f}"), _ => none) fails :empty
+  expect finished(Draft { text: each("\u{200b}", " \u{200d}", "\u{fe0f}") }, _ => none) fails :empty
 }
 
 test "an expansion that doesn't fit is refused, and never cut short" {
-  almost: Draft = "{"a".repeat(max_message_size - 4)} u"
+  almost = Draft { text: "{"a".repeat(max_message_size - 4)} u" }
   expect edited(almost, :add(" "), _ => "you") fails :too_long
   expect finished(almost, _ => "you").size == max_message_size
   expect finished(almost, _ => "yous") fails :too_long

@@ -63,7 +63,7 @@ spec fn Feed.comes_next(self, state: State, next: Next) -> Bool {
 
 pub fn Feed.view(self, state: State, is_partner_here: Bool) -> View {
   claim @comes_next(state, result.next)
-  claim result.draft == state.draft(@seat) and result.turn == state.turn(@seat)
+  claim result.draft == state.draft(@seat).text and result.turn == state.turn(@seat)
   claim (result.partner is :away) == not is_partner_here
   claim result.turn is not :yours or result.partner is not :typing
 

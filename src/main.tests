@@ -11,9 +11,9 @@ with scenarios
 
 fn token(name: Str) -> Text { "{name}-0123456789abcdef" }
 
-fn with_server(scene: fn()) {
+fn with_server(files: [(Str, [u8])] = [], scene: fn()) {
   tokens = "TOKENS=ann:{token("ann")},bo:{token("bo")},cy:{token("cy")}"
-  scenarios.run(main, settings: ["--listen", "127.0.0.1:8090", tokens], scene)
+  scenarios.run(main, settings: ["--listen", "127.0.0.1:8090", tokens], files: files, scene)
 }
 
 // Sends bytes on the named connection, which stays open, and returns the lines that come back.
@@ -559,6 +559,18 @@ test "a short form is expanded only if none of it is settled" {
     expect send("ann", "VERBATIM (\nTYPE ms) ").last() == "DRAFT (my sister) "
     expect send("ann", "CLEAR\nTYPE msx \nBACK 2\nTYPE  ").last() == "DRAFT my sister "
     expect send("ann", "CLEAR\nVERBATIM m\nTYPE s ").last() == "DRAFT ms "
+  })
+}
+
+// The relay saved these before drafts had a settled part. Ann had defined "ms", taken the turn and
+// given "I have ms" verbatim, and Bo had replied.
+const old_files = embed "../test/data-before-settled/"
+
+test "nothing is settled in a draft that an earlier relay saved" {
+  paths = old_files.map(((name, _)) => "data/{name}")
+  with_server(files: List.filled_by(paths.size, i => (paths[i][..], old_files[i].1[..])), () => {
+    expect join("ann", "bo").has("DRAFT I have ms")
+    expect spoken(send("ann", "SEND")) == ["SAID 1 I have my sister", "TEXT Milk?", "END 2"]
   })
 }
 

@@ -3,13 +3,13 @@ import server/saved_state
 import server/store
 import ./abbreviations { Expansion, Short, max_abbreviations }
 import ./calls { Call, CallKey, Seat, Side, Turn, respects_other }
-import ./drafts { Draft }
+import ./drafts { Draft, MessageText }
 import ./preferences { Mode, Pace, Preferences }
 import ./refusal { Refusal }
 
 pub const max_kept_messages = 1_000  // in one call
 
-pub data Message { author: Side, text: Draft }
+pub data Message { author: Side, text: MessageText }
 
 // The call's key, and then the message's number.
 type MessageKey = (Text, Text, Int)
@@ -124,7 +124,7 @@ pub fn State.forget(edit self, name: Str, short: Short) { @expansions.remove((na
 
 pub fn State.call(self, key: CallKey) -> Call { @calls.get(key) else Call() }
 
-pub fn State.draft(self, seat: Seat) -> Draft { @call(seat.key).party(seat.side).draft }
+pub fn State.draft(self, seat: Seat) -> Draft { @call(seat.key).draft(seat.side) }
 
 pub fn State.turn(self, seat: Seat) -> Turn { @call(seat.key).turn(seat.side) }
 
@@ -172,7 +172,7 @@ pub spec fn State.has_room(self, seat: Seat) -> Bool {
 }
 
 // Saves `text` as a side's next message, in place of their draft.
-pub fn State.send(edit self, seat: Seat, text: Draft) {
+pub fn State.send(edit self, seat: Seat, text: MessageText) {
   claim fails == not (old self).has_room(seat)
 
   // The holder has one more place, so that held replies can't crowd out the message they wait for.

@@ -6,9 +6,9 @@ expect max_kept_messages == 1_000 and max_abbreviations == 1_000  // as NOTES.md
 test "a full call refuses a message and keeps its draft, until both sides confirm one" {
   var state = State {}
   for _ in 0..max_kept_messages { state.send(ann, "hi") }
-  state.set_draft(bo, "mine")
+  state.set_draft(bo, Draft { text: "mine" })
   expect state.send(bo, "mine") fails :full
-  expect state.draft(bo) == "mine"
+  expect state.draft(bo).text == "mine"
   expect state.send(Seat.of("ann", "bob"), "another call") succeeds
 
   state.confirm(bo, 1)
