@@ -374,6 +374,25 @@ test "a turn, its draft and the held replies outlast days of silence and a power
   })
 }
 
+test "opening a call shows a caller their own held replies, which isn't delivery" {
+  with_server(() => {
+    start_call("words")
+    _ = send("ann", "HOLD")
+    _ = send("bo", "PACE 1\nTYPE Milk?\nSEND\nTYPE Sugar?\nSEND")
+    close("bo")
+    expect join("bo", "ann")
+      == ["OK", "HELD 2 Milk?", "HELD 3 Sugar?", "DRAFT ", "TURN wait", "PARTNER here"]
+    expect send("bo", "GOT 2") == ["ERR not_delivered"]
+
+    _ = receive("ann")
+    expect send("ann", "CALL bo") == ["OK", "DRAFT ", "TURN yours", "PARTNER here"]
+    _ = send("ann", "RELEASE")
+    expect receive("bo") == ["TURN open", "SAID 2 Milk?", "SAID 3 Sugar?"]
+    expect send("bo", "CALL ann")
+      == ["OK", "DRAFT ", "TURN open", "PARTNER here", "SAID 2 Milk?", "SAID 3 Sugar?"]
+  })
+}
+
 test "a client that gives SEND by itself can tell after a dropped link whether its reply is held" {
   with_server(() => {
     start_call("words")
