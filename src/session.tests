@@ -112,6 +112,7 @@ type Client {
   pace: Int = 0,
   transcript: List<Said> = [],
   last_number: Int = 0,
+  held: List<(Int, Text)> = [],  // from HELD, until each one's SAID comes
   incoming: Text = "",
   draft: Text = "",
   turn: Text = "",
@@ -167,6 +168,12 @@ fn Client.add_message(edit self, number: Str, author: Int, text: Text) {
   expect number.to_int() is some(n) and n > @last_number
   @last_number = number.to_int() else panic("not a number")
   @transcript.push(Said { author, text })
+
+  // A held reply keeps the number that it was shown with.
+  if @held.first() is some(reply) and reply.0 <= @last_number {
+    expect author == @who and reply == (@last_number, text)
+    @held.remove(0)
+  }
 }
 
 // Reads what's due, and returns whether there was anything.
@@ -248,7 +255,18 @@ fn Client.open_call(edit self, edit state: State, model: Model, partner: Int) {
   @last_number = 0
   @incoming = ""
   @last_piece = none
-  expect @request(edit state, "CALL {names[partner]}") == "OK"
+
+  reply = @request(edit state, "CALL {names[partner]}")
+  lines = reply.lines()
+  expect lines[0] == "OK"
+  @held = lines[1..].map(line => parse_held(line))
+  expect @held.map(((_, text)) => Said { author: @who, text })
+    == call.held.filter(said => said.author == @who)
+}
+
+fn parse_held(line: Str) -> (Int, Text) {
+  (number, text) = (line.strip_prefix("HELD ") else panic("an unknown notice")).cut(' ')
+  (number.to_int() else panic("not a number"), text else panic("no text"))
 }
 
 fn Client.reconnect(edit self, edit state: State, model: Model) {
@@ -270,7 +288,7 @@ fn Client.read_to_end(edit self, state: State, model: Model, edit now: Monotonic
   }
 
   call = model.call(@who, @partner)
-  expect @transcript == call.transcript
+  expect @transcript == call.transcript and @held.is_empty()
   unsent = call.drafts[@partner].join("")
   expect unsent.starts_with(@incoming)
   if @mode == "keys" { expect @incoming == unsent }
