@@ -9,9 +9,6 @@ SPEC.md is a short brief, so these were decided here. The owner may want other a
   is being composed, which the reader may already have been given in part.
 - **How many people are in a call?** Two, since the brief speaks of "both sides".
 - **Who may call?** Anyone that the provider has given a token may call anyone else who has one.
-- **Should a caller be shown their own held replies when they reconnect?** Here they aren't, so a
-  client has to give `SEND` by itself, as README.md says, and a person may think that their reply is
-  gone. The alternative is a new notice, which every client would have to know.
 - **Should a turn be able to end on a full disk?** Here only `GOT` works then, and any other change
   gets `BYE down`, so that later keys don't act on the wrong text. Held replies are safe, but can't
   be read until there's room. The alternative is to let `RELEASE` through as well.
@@ -40,6 +37,7 @@ SPEC.md is a short brief, so these were decided here. The owner may want other a
 8. Nobody outside my call gets or changes its text, and nobody else changes my settings or my
    abbreviations.
 9. Text that I gave verbatim, or that came from an expansion, changes only when I erase it.
+10. When I open a call, I'm shown each of my own held replies, and never anyone else's.
 
 ## Other rules
 - A word ends at a space, or at Chinese or Japanese punctuation. A sentence ends at a space after `…`

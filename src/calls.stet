@@ -60,7 +60,7 @@ data Hold { side: Side, number: Size, is_other_next: Bool = false }
 pub type Call {
   first: Party = Party {},
   second: Party = Party {},
-  last_number: Size = 0,
+  pub readonly last_number: Size = 0,
   hold: Hold? = none,
 }
   claim max(@first.confirmed, @second.confirmed) <= @last_number

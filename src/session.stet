@@ -26,7 +26,7 @@ pub fn Session.welcome(self, state: State) -> Text {
 pub type Action =
   | reply(Text)
   | save(Command)  // The change gives the reply.
-  | opened_call(partner: Text)
+  | opened_call(partner: Text, reply: Text)
 
 pub fn Session.accept(
   edit self,
@@ -39,7 +39,9 @@ pub fn Session.accept(
   }
 
   claim if succeeds and request is :call(partner) {
-    partner != @name and @feed?.seat == Seat.of(@name, partner)
+    partner != @name
+      and @feed?.seat == Seat.of(@name, partner)
+      and result == :opened_call(partner, reply_to_call(state, Seat.of(@name, partner)))
   }
 
   claim if succeeds and result is :save(:confirm(_, number)) {
@@ -61,8 +63,9 @@ pub fn Session.accept(
       // What someone wrote can still be read after their token is withdrawn.
       is_known = is_caller(partner) or state.callers_of(@name).has(partner)
       if partner == @name or not is_known { fail Refusal.no_such_caller }
-      @feed = Feed(state, Seat.of(@name, partner))
-      :opened_call(partner)
+      seat = Seat.of(@name, partner)
+      @feed = Feed(state, seat)
+      :opened_call(partner, reply_to_call(state, seat))
     }
     :edit_draft(change) => :save(:edit_draft(@open_feed().seat, change))
     :send => :save(:send(@open_feed().seat))
@@ -73,6 +76,12 @@ pub fn Session.accept(
       :save(:confirm(@open_feed().seat, number))
     }
   }
+}
+
+// HELD goes with the reply and not through the feed, since it comes just once and isn't delivery.
+fn reply_to_call(state: State, seat: Seat) -> Text {
+  lines = state.held_replies(seat).map(((number, text)) => "\nHELD {number} {text}")
+  "OK{lines.join("")}"
 }
 
 fn Session.open_feed(self) -> Feed { @feed else fail Refusal.no_call }

@@ -238,7 +238,7 @@ fn Client.request(edit self, edit state: State, line: Str) -> Text {
     match @session.accept(state, protocol.parse(line), _ => true) {
       :reply(text) => text
       :save(command) => commands.run(edit state, command)
-      :opened_call(_) => "OK"
+      :opened_call(_, text) => text
     }
   } catch reason {
     "ERR {reason.name}"

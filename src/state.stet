@@ -185,14 +185,43 @@ pub fn State.send(edit self, seat: Seat, text: MessageText) {
 
 // Returns the call's first message after the one with this number, unless that's held.
 pub fn State.message_after(self, key: CallKey, number: Size) -> (Size, Message)? {
-  spec last = @call(key).last_deliverable()
+  @first_message_between(key, number, @call(key).last_deliverable())
+}
+
+// Returns a side's own replies that are waiting for the other side's turn to end.
+pub fn State.held_replies(self, seat: Seat) -> List<(Size, MessageText)> {
+  spec saved = @call(seat.key)
+  claim every reply in result {
+    reply.0 > saved.last_deliverable()
+      and @message(seat.key, reply.0) == Message { author: seat.side, text: reply.1 }
+  }
+
+  // None is left out, and they're in order.
+  claim every number in saved.last_deliverable() + 1..=saved.last_number {
+    if @message(seat.key, number)?.author == seat.side { result.any(reply => reply.0 == number) }
+  }
+
+  claim every i in 1..result.size { result[i - 1].0 < result[i].0 }
+
+  call = @call(seat.key)
+  var replies = List<(Size, MessageText)>(), done = call.last_deliverable()
+  while @first_message_between(seat.key, done, call.last_number) is some((number, message)) {
+    if message.author == seat.side { replies.push((number, message.text)) }
+    done = number
+  }
+
+  replies
+}
+
+// Returns the call's first message after `number`, going no further than `last`.
+fn State.first_message_between(self, key: CallKey, number: Size, last: Size) -> (Size, Message)? {
   claim if result is some((found, message)) {
     number < found <= last and @message(key, found) == message
   }
 
   claim @has_no_messages(key, number, if result is some((found, _)) { found - 1 } else { last })
 
-  end = bound_at(key, @call(key).last_deliverable())
+  end = bound_at(key, last)
   var later = @messages.all().under(key).after(bound_at(key, number)).through(end)
   row = try later.next()
   prove every other: Int {

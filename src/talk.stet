@@ -134,9 +134,9 @@ fn sign_in(edit connection: listener.Connection, tokens: config.Tokens) -> Text?
 fn respond(edit session: Session, take permit: Permit, line: [u8], tokens: config.Tokens) -> Text {
   match session.accept(database.state(), protocol.parse(line), name => tokens.has(name)) {
     :reply(text) => text
-    :opened_call(partner) => {
+    :opened_call(partner, reply) => {
       Presence.open_call(permit.name, permit.id, partner)
-      "OK"
+      reply
     }
     :save(command) => database.change(rules.no_caller(), (state, tx) => {
       if command is :confirm(_, _) { tx.allow_when_full() }  // That's how room is made.

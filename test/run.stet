@@ -162,6 +162,11 @@ fn main() {
   saved_files_are_private()
   restarted = start_relay(port)
 
+  replier = Client(port, 1, "words")
+  for i, reply in replies {
+    if replier.read() != "HELD {i + 2} {reply}" { panic("a held reply wasn't shown to its writer") }
+  }
+
   for mode in modes {
     var reader = Client(port, 0, mode)
     reader.request("RELEASE")
