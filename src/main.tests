@@ -293,13 +293,17 @@ test "a message is forgotten once both sides have confirmed it" {
   })
 }
 
+fn fill_disk() {
+  scenarios.main_host().edit_disk(disk => { disk.free_bytes = 0 })
+  _ = sign_in("cy", "cy")
+  expect send("cy", "DEFINE u you") == ["BYE down"]
+}
+
 test "messages can be read and confirmed when the disk is full, since that's how room is made" {
   with_server(() => {
     start_call("words")
     _ = send("ann", "TYPE one\nSEND")
-    scenarios.main_host().edit_disk(disk => { disk.free_bytes = 0 })
-    _ = sign_in("cy", "cy")
-    expect send("cy", "DEFINE u you") == ["BYE down"]
+    fill_disk()
 
     expect send("bo", "GOT 1").last() == "OK"
     expect send("ann", "GOT 1") == ["OK"]
@@ -344,6 +348,17 @@ test "releasing the turn lets the replies through, and keeps the draft" {
     _ = send("bo", "TYPE tea?\nSEND")
     expect send("ann", "RELEASE") == ["OK", "TURN open", "TEXT tea?", "END 2"]
     expect spoken(send("ann", "SEND")) == ["SAID 3 um"]
+  })
+}
+
+test "a turn can end on a full disk, so that the held replies can be read and confirmed" {
+  with_server(() => {
+    start_call("words")
+    _ = send("ann", "HOLD")
+    _ = send("bo", "TYPE Milk?\nSEND")
+    fill_disk()
+    expect send("ann", "RELEASE") == ["OK", "TURN open", "TEXT Milk?", "END 2"]
+    for name in ["ann", "bo"] { expect send(name, "GOT 2").last() == "OK" }
   })
 }
 
