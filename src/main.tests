@@ -749,6 +749,48 @@ test "whatever fails, a reply is either still a draft or held once, and an accep
   })
 }
 
+table Move | line: Str {
+  hold     | "HOLD"
+  release  | "RELEASE"
+  reply    | "TYPE hi\nSEND"
+}
+
+type Moves = List<(Bool, Move)> where it.size <= 8
+
+test "however a call stands when the disk fills, its two people can read and confirm all of it" (
+  moves: Moves,
+) {
+  with_server(() => {
+    start_call("words")
+    for (is_ann, move) in moves {
+      _ = send(if is_ann { "ann" } else { "bo" }, move.line)
+    }
+
+    fill_disk()
+
+    for name in ["ann", "bo"] { expect send(name, "RELEASE").has("OK") }
+    for (name, partner) in [("ann", "bo"), ("bo", "ann")] {
+      ends = spoken(send(name, "CALL {partner}")).filter(line => not line.starts_with("TEXT"))
+      expect ends.size == moves.count(((_, move)) => move is :reply)
+      for line in ends {
+        expect send(name, "GOT {line.split(' ').get(1) else panic("no number")}") == ["OK"]
+      }
+    }
+
+    expect stored_rows("messages").is_empty()
+  })
+}
+
+test "on a full disk, a change that needs room ends the connection" {
+  with_server(() => {
+    _ = join("ann", "bo")
+    _ = send("ann", "TYPE no")
+    fill_disk()
+    line = each("HOLD", "SEND", "TYPE x", "VERBATIM x", "MODE keys", "PACE 9", "DEFINE u you")
+    expect send("ann", line) == ["BYE down"]
+  })
+}
+
 test "when both sides type and send at once, they get the same messages in the same order" {
   with_server(() => {
     start_call("sentences")
