@@ -9,9 +9,6 @@ SPEC.md is a short brief, so these were decided here. The owner may want other a
   is being composed, which the reader may already have been given in part.
 - **How many people are in a call?** Two, since the brief speaks of "both sides".
 - **Who may call?** Anyone that the provider has given a token may call anyone else who has one.
-- **Should a turn be able to end on a full disk?** Here only `GOT` works then, and any other change
-  gets `BYE down`, so that later keys don't act on the wrong text. Held replies are safe, but can't
-  be read until there's room. The alternative is to let `RELEASE` through as well.
 - **Should each caller have a quota?** Here only each call has one, of about 4 MB. So one caller who
   writes to everyone can fill the store, and messages to someone who never returns are kept for good.
 - **Can a ring be dismissed?** Here it can't while the other person has a draft or the turn, so a
@@ -71,6 +68,8 @@ SPEC.md is a short brief, so these were decided here. The owner may want other a
   may have 1,000 abbreviations. An edit that doesn't fit is refused whole.
 - A call keeps up to 1,000 messages that either side has yet to confirm, and one more for the holder
   of the turn. After that `SEND` gets `ERR full`, and the draft stays.
+- On a full disk, `RELEASE` and `GOT` still work, so that held replies can be read and room made. Any
+  change that can't be saved gets `BYE down`, so that later keys don't act on the wrong text.
 - A connection is closed after 60 s of silence before `HELLO`, or if it takes in almost none of a
   backlog of output for 60 s, or if its link is dead. The draft and the turn are kept.
 - A new connection is welcomed only once the one it replaces has finished any command that it had

@@ -770,6 +770,7 @@ test "however a call stands when the disk fills, its two people can read and con
 
     for name in ["ann", "bo"] { expect send(name, "RELEASE").has("OK") }
     for (name, partner) in [("ann", "bo"), ("bo", "ann")] {
+      _ = receive(name)
       ends = spoken(send(name, "CALL {partner}")).filter(line => not line.starts_with("TEXT"))
       expect ends.size == moves.count(((_, move)) => move is :reply)
       for line in ends {
