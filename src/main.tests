@@ -62,6 +62,67 @@ test "a stranger is sent away, and their later lines aren't run" {
   })
 }
 
+// A scene's clients are all local, and this gives them one public address.
+type PublicClients {}
+
+PublicClients is Net {
+  fn peer_key(self, _c: net.Conn) -> net.PeerKey? {
+    net.PeerKey { network: 7, subnet: 7, is_public: true }
+  }
+
+  forward listen,
+    listen_as,
+    accept,
+    connect,
+    connect_public,
+    read,
+    write,
+    write_pieces,
+    write_counted,
+    read_some,
+    peek,
+    write_some,
+    wait_for_any,
+    wait_for_close,
+    bytes_written,
+    unacked_bytes,
+    cancel_on_close,
+    shutdown,
+    cancel_holder,
+    close,
+    reset_on_close,
+    is_open,
+    keep_open,
+    attach_to_task
+}
+
+fn main_with_public_clients() -> u8 {
+  with Net = PublicClients {} { main() }
+}
+
+fn with_public_server(scene: fn()) {
+  tokens = "TOKENS=ann:{token("ann")}"
+  scenarios.run(main_with_public_clients, settings: ["--listen", "127.0.0.1:8090", tokens], scene)
+}
+
+// Gives a token on 40 connections within a second, and returns the answers in order.
+fn keep_guessing(guess: Str) -> List<Text> {
+  tasks.map_index(40, i => {
+    _ = tasks.sleep(20ms * i)
+    send("guess {i}", "HELLO {guess}").join("\n")
+  })
+}
+
+test "someone who keeps guessing from a public address is told to try later" {
+  with_public_server(() => {
+    answers = keep_guessing("wrong")
+    expect answers.first() == "BYE bad_token" and answers.last() == "BYE try_later"
+
+    // They don't lock out a caller who shares their address.
+    expect sign_in("ann", "ann") == ["WELCOME words 0 ann"]
+  })
+}
+
 test "a caller's mode and pace are their own, and survive a power failure" {
   with_server(() => {
     expect sign_in("ann", "ann") == ["WELCOME words 0 ann"]
