@@ -62,6 +62,16 @@ test "a stranger is sent away, and their later lines aren't run" {
   })
 }
 
+test "a token of 15 bytes is warned of and doesn't sign in, and one of 16 does" {
+  with_server(() => {
+    start(["TOKENS=cy:0123456789abcde,di:0123456789abcdef"])
+    expect scenarios.server_log(0)
+      .any(line => line.contains("TOKENS") and line.contains("16 bytes"))
+    expect send("cy", "HELLO 0123456789abcde") == ["BYE bad_token"]
+    expect send("di", "HELLO 0123456789abcdef") == ["WELCOME words 0 di"]
+  })
+}
+
 // A scene's clients are all local, and this gives them one public address.
 type PublicClients {}
 
