@@ -111,7 +111,7 @@ fn main_with_public_clients() -> u8 {
 }
 
 fn with_public_server(scene: fn()) {
-  tokens = "TOKENS=ann:{token("ann")}"
+  tokens = "TOKENS=ann:{token("ann")},bo:1234"
   scenarios.run(main_with_public_clients, settings: ["--listen", "127.0.0.1:8090", tokens], scene)
 }
 
@@ -125,7 +125,8 @@ fn keep_guessing(guess: Str) -> List<Text> {
 
 test "someone who keeps guessing from a public address is told to try later" {
   with_public_server(() => {
-    answers = keep_guessing("wrong")
+    // Bo's token is too short, so it counts as a wrong guess too.
+    answers = keep_guessing(each("wrong", "1234", token("wrong")))
     expect answers.first() == "BYE bad_token" and answers.last() == "BYE try_later"
 
     // They don't lock out a caller who shares their address.

@@ -21,13 +21,16 @@ pub const options: listener.Options = listener.Options {
 }
 
 spec fn has_signed_in_as(name: Str) -> Bool {
-  any auth_throttle.verify_token_text(_, _, _) returned answer {
-    answer is :valid(caller) and caller == name
+  any auth_throttle.verify_token_text(_, token, _) returned answer {
+    answer is :valid(caller) and caller == name and token.size >= 16
   }
 }
 
 pub fn handle_connection(edit connection: listener.Connection, tokens: config.Tokens) {
-  // Whatever is shown or changed is for the caller whose token this connection gave.
+  // Whatever is shown or changed is for the caller whose token this connection gave, and that token
+  // isn't a short one.
+  claim before Presence.enter(entering) { has_signed_in_as(entering) }
+  claim before Session.welcome(welcomed, _) { has_signed_in_as(welcomed.name) }
   claim before Session.view(reader, _, _) { has_signed_in_as(reader.name) }
   claim before Session.accept(asker, _, _, _) { has_signed_in_as(asker.name) }
   claim before commands.run(_, command) {
