@@ -16,8 +16,6 @@ SPEC.md is a short brief, so these were decided here. The owner may want other a
 - **May a very slow client be disconnected?** Here it is, once megabytes of output are waiting and it
   reads less than about 360 KB a minute, even if its caller is composing. Setting a `PACE` keeps
   text from piling up. The alternative is no limit, so that a stuck client keeps its place.
-- **Should short tokens be refused?** Here they only get a warning, and wrong guesses aren't limited
-  from a local or private address, which is where a TLS proxy would be.
 - **Is a blank braille cell (U+2800) a space?** Here it isn't, so a client that sends braille patterns
   has to send ordinary spaces, or a reader of words gets nothing until `SEND`.
 
@@ -70,6 +68,9 @@ SPEC.md is a short brief, so these were decided here. The owner may want other a
   of the turn. After that `SEND` gets `ERR full`, and the draft stays.
 - On a full disk, `RELEASE` and `GOT` still work, so that held replies can be read and room made. Any
   change that can't be saved gets `BYE down`, so that later keys don't act on the wrong text.
+- A public address gets `BYE bad_token` for 30 wrong tokens, and for one more every 2 s. Beyond that
+  they get `BYE try_later`. A right token still signs in, so a guesser can't lock out a neighbor. Local
+  and private addresses, such as a TLS proxy's, aren't counted.
 - A connection is closed after 60 s of silence before `HELLO`, or if it takes in almost none of a
   backlog of output for 60 s, or if its link is dead. The draft and the turn are kept.
 - A new connection is welcomed only once the one it replaces has finished any command that it had

@@ -128,6 +128,7 @@ test "someone who keeps guessing from a public address is told to try later" {
     // Bo's token is too short, so it counts as a wrong guess too.
     answers = keep_guessing(each("wrong", "1234", token("wrong")))
     expect answers.first() == "BYE bad_token" and answers.last() == "BYE try_later"
+    expect answers.count(answer => answer == "BYE bad_token") == 30
 
     // They don't lock out a caller who shares their address.
     expect sign_in("ann", "ann") == ["WELCOME words 0 ann"]

@@ -12,6 +12,7 @@ import ./refusal { Refusal }
 import ./session { Session }
 import ./state { database }
 
+const min_token_size = 16
 const max_hello_size = 512
 const max_line_size = 8_192
 
@@ -124,13 +125,24 @@ fn sign_in(edit connection: listener.Connection, tokens: config.Tokens) -> Text?
     return none
   }
 
-  match auth_throttle.verify_token_text(connection.socket, token, tokens) {
+  match check_token(connection.socket, token, tokens) {
     :valid(name) => return name
     :invalid => connection.send("BYE bad_token\n")
     :try_later => connection.send("BYE try_later\n")
   }
 
   none
+}
+
+// A short token is never looked up, so its answer can't show whether it's listed.
+fn check_token(socket: net.Conn, token: Str, tokens: config.Tokens) -> auth_throttle.Outcome<Text> {
+  if token.size >= min_token_size
+      and auth_throttle.verify_token_text(socket, token, tokens) is :valid(name) {
+    return :valid(name)
+  }
+
+  // This counts a wrong guess against the address, which the call above doesn't for a long token.
+  auth_throttle.attempt<Text>(auth_throttle.from_conn(socket), () => none)
 }
 
 // The permit ends with this call, so a client that's slow to read its reply holds nobody up.
