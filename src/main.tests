@@ -622,6 +622,20 @@ test "two callers can have the same short form, and each defines and forgets onl
   })
 }
 
+test "a blank braille cell is a space in text, but doesn't separate the parts of a command" {
+  with_server(() => {
+    cell = "\u{2800}"
+    start_call_with_abbreviations()
+    _ = send("ann", "TYPE ⠓⠊{cell}⠃⠕{cell}")
+    expect heard("bo") == ["TEXT ⠓⠊{cell}", "TEXT ⠃⠕{cell}"]
+    expect send("ann", "BACKWORD") == ["OK", "DRAFT ⠓⠊{cell}"]
+    expect send("ann", "CLEAR\nTYPE {cell}{cell}\nSEND").last() == "ERR empty"
+    expect send("ann", "CLEAR\nTYPE ms{cell}").last() == "DRAFT my sister{cell}"
+    expect send("ann", "TYPE{cell}a\nDEFINE u{cell}you\nSEND {cell}")
+      == ["ERR unknown", "ERR bad_argument", "ERR bad_argument"]
+  })
+}
+
 test "a very long word can be typed" {
   with_server(() => {
     _ = join("ann", "bo")
