@@ -105,7 +105,9 @@ pub spec fn differs_only_in_last_word(draft: Str, message: Str) -> Bool {
 
 // Whether a reader would see anything of `text`.
 pub spec fn shows_something(text: Str) -> Bool {
-  any c in text.chars { not c.is_space() and not unicode.is_default_ignorable(c) }
+  any c in text.chars {
+    not c.is_space() and c != '\u{2800}' and not unicode.is_default_ignorable(c)
+  }
 }
 
 // Returns the message that a draft becomes when it's sent, which finishes its last word.

@@ -107,6 +107,28 @@ test "drafts that look the same are split, erased and expanded in the same way" 
   expect as_seen(typed(draft).text) == typed(plain).text
 }
 
+const spaces = samples.spaces()
+
+fn sent(text: MessageText) -> Text {
+  finished(Draft { text }, u_means_you) catch reason { reason.name }
+}
+
+test "every kind of space splits, erases, expands and sends as a plain one does" (picks: Picks) {
+  plain: MessageText = picks.map(pick => prose[Int(pick) % prose.size]).join("")
+  for kind in spaces {
+    space = "{kind}"
+    draft: MessageText = plain.replace(" ", space)
+    for mode in preferences.Mode.all {
+      expect units_as_seen(draft, mode)
+        == units_as_seen(plain, mode).map(unit => unit.replace(" ", space))
+    }
+
+    expect plain_edit(draft, :back_word) == plain_edit(plain, :back_word).replace(" ", space)
+    expect typed(draft).text == typed(plain).text.replace(" ", space)
+    expect sent(draft) == sent(plain).replace(" ", space)
+  }
+}
+
 fn u_means_you(short: Str) -> Expansion? {
   if short == "u" { "you" } else { none }
 }

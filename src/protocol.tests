@@ -1,3 +1,5 @@
+import ./samples
+
 test "a command with the wrong argument is refused" {
   line = each(
     "SEND now",
@@ -23,6 +25,14 @@ test "an abbreviation and its expansion can each be as long as their limit, and 
   expect parse("DEFINE {"a".repeat(64)} {"b".repeat(1_024)}") succeeds
   expect parse("DEFINE {"a".repeat(65)} b") fails :too_long
   expect parse("DEFINE a {"b".repeat(1_025)}") fails :too_long
+}
+
+test "any kind of space is trimmed from an expansion, and can't be in a short form" {
+  for space in samples.spaces().filter(c => not c.is_unsafe_to_print()) {
+    expect parse("DEFINE u {space}a{space}b{space}") == :define("u", "a{space}b")
+    expect parse("DEFINE u {space}") fails :bad_argument
+    if space != ' ' { expect parse("DEFINE a{space}b c") fails :bad_argument }
+  }
 }
 
 test "a short form can be forgotten even if it can't be defined" {

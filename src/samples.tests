@@ -12,6 +12,9 @@ pub fn having(property: Str) -> List<Char> {
   found
 }
 
+// Unicode calls the blank braille cell a symbol, but it's the space of those who type in patterns.
+pub fn spaces() -> List<Char> { ['\u{2800}'] + having("White_Space") }
+
 // Languages differ on which way a quote faces, so any may be on either side. But ’ at the start of
 // a word is an apostrophe, and braces belong to code and not to prose.
 pub fn opening_marks() -> List<Char> {
