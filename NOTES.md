@@ -16,8 +16,6 @@ SPEC.md is a short brief, so these were decided here. The owner may want other a
 - **May a very slow client be disconnected?** Here it is, once megabytes of output are waiting and it
   reads less than about 360 KB a minute, even if its caller is composing. Setting a `PACE` keeps
   text from piling up. The alternative is no limit, so that a stuck client keeps its place.
-- **Is a blank braille cell (U+2800) a space?** Here it isn't, so a client that sends braille patterns
-  has to send ordinary spaces, or a reader of words gets nothing until `SEND`.
 
 ## Rules that must always hold
 1. Once everything is delivered, we both have the same text in the same order, whatever our modes.
@@ -38,6 +36,9 @@ SPEC.md is a short brief, so these were decided here. The owner may want other a
 - A word ends at a space, or at Chinese or Japanese punctuation. A sentence ends at a space after `…`
   or any language's `.`, `!` or `?`, with or without closing quotes and brackets, or straight after
   `。`, `！` or `？`. A few short forms, such as "Dr." and "e.g.", don't end one. `SEND` finishes both.
+- In text, a blank braille cell (U+2800) counts wherever a space does. So `DEFINE` refuses one in a
+  short form, and trims them from the ends of an expansion. It's delivered unchanged, and doesn't
+  separate the parts of a command.
 - A correction covers whole units, from the first that changed. It doesn't wait for the replacement
   to be typed.
 - A piece is sent whole, and the next waits for as long as that one takes at the reader's pace. A

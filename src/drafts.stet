@@ -167,4 +167,4 @@ fn without_last_word(draft: MessageText) -> MessageText {
 
 fn without_last_spaces(text: Str) -> Str { unicode.split_suffix_where(text, is_spacing).0 }
 
-fn is_spacing(c: Char) -> Bool { c.is_space() or marks.is_modifier(c) }
+fn is_spacing(c: Char) -> Bool { marks.is_space(c) or marks.is_modifier(c) }

@@ -29,9 +29,12 @@ pub fn can_follow_word(c: Char) -> Bool { is_stop(c) or is_in(c, stops_and_pause
 // a mark that has one after it is still that space or mark.
 pub fn is_modifier(c: Char) -> Bool { c is '\u{200c}' | '\u{200d}' or is_in(c, selectors) }
 
+// Unicode calls the blank braille cell a symbol, so use this on text, and not Char.is_space.
+pub fn is_space(c: Char) -> Bool { c.is_space() or c == '\u{2800}' }
+
 // Whether there's nothing in `text` to see or hear.
 pub fn is_blank(text: Str) -> Bool {
-  text.chars.all(c => c.is_space() or unicode.is_default_ignorable(c))
+  text.chars.all(c => is_space(c) or unicode.is_default_ignorable(c))
 }
 
 fn ranges_of(property: Str) -> List<Int> {

@@ -55,7 +55,7 @@ fn alone(take request: Request, argument: Str) -> Request {
 
 fn parse_definition(argument: Str) -> Request {
   (short, rest) = argument.cut(' ')
-  expansion = unicode.trim(rest else "")
+  expansion = unicode.trim_where(rest else "", marks.is_space)
   if marks.is_blank(expansion) { fail Refusal.bad_argument }
   if not abbreviations.is_valid_short(short) { fail Refusal.bad_argument }
   :define(parse_short(short), Expansion.of(expansion) else fail Refusal.too_long)

@@ -15,7 +15,7 @@ const short_forms: List<Text> = ["mr.", "mrs.", "ms.", "dr.", "prof.", "st.", "v
 
 // Whether `c` finishes the word before it.
 pub fn ends_word(c: Char) -> Bool {
-  c.is_space() or is_among(c, unspaced_stops) or is_among(c, unspaced_pauses)
+  marks.is_space(c) or is_among(c, unspaced_stops) or is_among(c, unspaced_pauses)
 }
 
 fn is_among(c: Char, set: Str) -> Bool { set.chars.any(member => member == c) }
@@ -92,13 +92,13 @@ fn is_end(text: Str, at: Size, mode: Mode) -> Bool {
 // Of several spaces, only the first finishes a word, so that no word is just a space.
 fn finishes_word(text: Str) -> Bool {
   (before, last) = split_last(text) else return false
-  if not last.is_space() { return ends_word(last) }
+  if not marks.is_space(last) { return ends_word(last) }
   split_last(before) is some((_, previous)) and not ends_word(previous)
 }
 
 fn finishes_sentence(text: Str) -> Bool {
   (before, last) = split_last(text) else return false
-  if not last.is_space() { return is_among(last, unspaced_stops) }
+  if not marks.is_space(last) { return is_among(last, unspaced_stops) }
 
   word = unicode.trim_where(last_word(before), c => {
     marks.can_open(c) or marks.can_close(c) or marks.is_modifier(c)
