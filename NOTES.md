@@ -35,7 +35,9 @@ SPEC.md is a short brief, so these were decided here. The owner may want other a
 ## Other rules
 - A word ends at a space, or at Chinese or Japanese punctuation. A sentence ends at a space after `…`
   or any language's `.`, `!` or `?`, with or without closing quotes and brackets, or straight after
-  `。`, `！` or `？`. A few short forms, such as "Dr." and "e.g.", don't end one. `SEND` finishes both.
+  `。`, `！` or `？`. `SEND` finishes both.
+- "Mr.", "Mrs.", "Ms.", "Dr.", "Prof.", "St.", "vs.", "e.g." and "i.e." don't end a sentence, in
+  upper or lower case.
 - In text, a blank braille cell (U+2800) counts wherever a space does. So `DEFINE` refuses one in a
   short form, and trims them from the ends of an expansion. It's delivered unchanged, and doesn't
   separate the parts of a command.

@@ -322,6 +322,14 @@ test "a reader of sentences is told at once when one is taken back" {
   })
 }
 
+test "a reader of sentences gets a title with the name that follows it" {
+  with_server(() => {
+    start_call("sentences")
+    _ = send("ann", "TYPE Ask Prof. Lee. ")
+    expect heard("bo") == ["TEXT Ask Prof. Lee. "]
+  })
+}
+
 test "a sent message can't be erased, and a blank one can't be sent" {
   with_server(() => {
     start_call("words")
