@@ -38,6 +38,11 @@ pub fn type_into(edit draft: Text, edit settled: Size, typed: Str, look_up: fn(S
 
 // An expansion settles the draft up to its own end, so it isn't searched for more abbreviations.
 pub fn expand_last_word(edit draft: Text, edit settled: Size, look_up: fn(Str) -> Expansion?) {
+  require settled <= draft.size
+  claim old settled <= settled <= draft.size
+  claim draft.bytes[..old settled] == (old draft).bytes[..old settled]
+  claim (old draft).bytes[old settled..].ends_with(draft.bytes[settled..])
+
   (_, short, closing) = split_marks(units.last_word(draft))
   start = draft.size - closing.size - short.size
   if start < settled { return }

@@ -52,6 +52,7 @@ pub fn handle_connection(edit connection: listener.Connection, tokens: config.To
   connection.idle_timeout = forever
   connection.read_timeout = forever
 
+  prove has_signed_in_as(name)
   ticket = Presence.enter(name)
 
   // The connection that this replaces may have a key on its way to the disk. A client that was
@@ -74,6 +75,8 @@ fn converse(
   tokens: config.Tokens,
 ) {
   loop {
+    invariant session.name == old session.name
+
     standing = Presence.standing(ticket.name, ticket.id)
     if standing is :replaced { return connection.send("BYE replaced\n") }
 
@@ -147,6 +150,8 @@ fn check_token(socket: net.Conn, token: Str, tokens: config.Tokens) -> auth_thro
 
 // The permit ends with this call, so a client that's slow to read its reply holds nobody up.
 fn respond(edit session: Session, take permit: Permit, line: [u8], tokens: config.Tokens) -> Text {
+  claim before commands.run(_, command) { command.is_from(old session.name) }
+
   match session.accept(database.state(), protocol.parse(line), name => tokens.has(name)) {
     :reply(text) => text
     :opened_call(partner, reply) => {
