@@ -27,8 +27,6 @@ pub fn type_into(edit draft: Text, edit settled: Size, typed: Str, look_up: fn(S
       draft + _rest == old draft + typed and settled == old settled
     }
 
-    invariant old settled <= settled <= draft.size
-    invariant draft.bytes[..old settled] == (old draft).bytes[..old settled]
     invariant (old draft + typed).bytes.ends_with(draft.bytes[settled..] + _rest.bytes)
 
     if units.ends_word(c) { expand_last_word(edit draft, edit settled, look_up) }

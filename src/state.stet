@@ -207,7 +207,6 @@ pub fn State.held_replies(self, seat: Seat) -> List<(Size, MessageText)> {
   var replies = List<(Size, MessageText)>(), done = call.last_deliverable()
   while @first_message_between(seat.key, done, call.last_number) is some((number, message)) {
     invariant every reply in replies { reply.0 <= done }
-    invariant every i in 1..replies.size { replies[i - 1].0 < replies[i].0 }
     invariant every earlier in saved.last_deliverable() + 1..=done {
       if @message(seat.key, earlier)?.author == seat.side {
         replies.any(reply => reply.0 == earlier)

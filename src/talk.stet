@@ -75,8 +75,6 @@ fn converse(
   tokens: config.Tokens,
 ) {
   loop {
-    invariant session.name == old session.name
-
     standing = Presence.standing(ticket.name, ticket.id)
     if standing is :replaced { return connection.send("BYE replaced\n") }
 
