@@ -1,21 +1,7 @@
 # Notes
 
 ## Open questions
-SPEC.md is a short brief, so these were decided here. The owner may want other answers.
-- **Does a held turn outlast its holder's connection?** Here it does, with no time limit, since a
-  dropped link shouldn't cost a slow typist the turn. So the other side can't take the turn from
-  someone who never comes back. They can still send, and their replies wait.
-- **Can a message be changed after it's sent?** Here it can't. Corrections are for the message that
-  is being composed, which the reader may already have been given in part.
-- **How many people are in a call?** Two, since the brief speaks of "both sides".
-- **Who may call?** Anyone that the provider has given a token may call anyone else who has one.
-- **Should each caller have a quota?** Here only each call has one, of about 4 MB. So one caller who
-  writes to everyone can fill the store, and messages to someone who never returns are kept for good.
-- **Can a ring be dismissed?** Here it can't while the other person has a draft or the turn, so a
-  stray key rings at every sign-in, even after their token is withdrawn.
-- **May a very slow client be disconnected?** Here it is, once megabytes of output are waiting and it
-  reads less than about 360 KB a minute, even if its caller is composing. Setting a `PACE` keeps
-  text from piling up. The alternative is no limit, so that a stuck client keeps its place.
+None.
 
 ## Rules that must always hold
 1. Once everything is delivered, we both have the same text in the same order, whatever our modes.
@@ -33,6 +19,12 @@ SPEC.md is a short brief, so these were decided here. The owner may want other a
 10. When I open a call, I'm shown each of my own held replies, and never anyone else's.
 
 ## Other rules
+- A call has two people, and anyone with a token may call anyone else who is listed.
+- A turn outlasts its holder's connection, with no time limit. The other side can still send, and
+  their replies wait.
+- A sent message is final. Corrections are for the message that's being composed.
+- A ring can't be dismissed. It comes at every sign-in while the other person has a draft, the turn or
+  an unconfirmed message, even after their token is withdrawn.
 - A word ends at a space, or at Chinese or Japanese punctuation. A sentence ends at a space after `…`
   or any language's `.`, `!` or `?`, with or without closing quotes and brackets, or straight after
   `。`, `！` or `？`. `SEND` finishes both.
@@ -68,14 +60,16 @@ SPEC.md is a short brief, so these were decided here. The owner may want other a
 - A message may have 4,096 bytes, a line 8,192, an abbreviation 64 and its expansion 1,024. A caller
   may have 1,000 abbreviations. An edit that doesn't fit is refused whole.
 - A call keeps up to 1,000 messages that either side has yet to confirm, and one more for the holder
-  of the turn. After that `SEND` gets `ERR full`, and the draft stays.
+  of the turn. After that `SEND` gets `ERR full`, and the draft stays. There's no quota for each
+  caller, so one who writes to everyone can fill the store.
 - On a full disk, `RELEASE` and `GOT` still work, so that held replies can be read and room made. Any
   change that can't be saved gets `BYE down`, so that later keys don't act on the wrong text.
 - A public address gets `BYE bad_token` for 30 wrong tokens, and for one more every 2 s. Beyond that
   they get `BYE try_later`. A right token still signs in, so a guesser can't lock out a neighbor. Local
   and private addresses, such as a TLS proxy's, aren't counted.
 - A connection is closed after 60 s of silence before `HELLO`, or if it takes in almost none of a
-  backlog of output for 60 s, or if its link is dead. The draft and the turn are kept.
+  backlog of output for 60 s, or if its link is dead. The draft and the turn are kept. With megabytes
+  waiting, "almost none" is under about 360 KB a minute, even if its caller is composing.
 - A new connection is welcomed only once the one it replaces has finished any command that it had
   begun. The old one's later input is ignored.
 - What someone wrote can still be read after their token is withdrawn.
