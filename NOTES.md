@@ -19,7 +19,7 @@ None.
 10. When I open a call, I'm shown each of my own held replies, and never anyone else's.
 
 ## Other rules
-- A call has two people, and anyone with a token may call anyone else who is listed.
+- A call has two people, and anyone with a token may call anyone else in `TOKENS`.
 - A turn outlasts its holder's connection, with no time limit. The other side can still send, and
   their replies wait.
 - A sent message is final. Corrections are for the message that's being composed.

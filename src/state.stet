@@ -185,6 +185,13 @@ pub fn State.send(edit self, seat: Seat, text: MessageText) {
 
 // Returns the call's first message after the one with this number, unless that's held.
 pub fn State.message_after(self, key: CallKey, number: Size) -> (Size, Message)? {
+  spec last = @call(key).last_deliverable()
+  claim if result is some((found, message)) {
+    number < found <= last and @message(key, found) == message
+  }
+
+  claim @has_no_messages(key, number, if result is some((found, _)) { found - 1 } else { last })
+
   @first_message_between(key, number, @call(key).last_deliverable())
 }
 
