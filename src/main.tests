@@ -877,6 +877,18 @@ test "however a call stands when the disk fills, its two people can read and con
   })
 }
 
+test "a client that repeats RELEASE or GOT on a full disk doesn't use up the room to end a turn" {
+  with_server(() => {
+    start_call("words")
+    _ = send("ann", "HOLD")
+    _ = send("bo", "TYPE Milk?\nSEND\nTYPE {"x".repeat(4_096)}")
+    fill_disk()
+    replies = write_bytes("bo", each("RELEASE\n", "GOT 0\n").repeat(500), 30s)
+    expect replies.bytes() == "OK\n".repeat(500)
+    expect spoken(send("ann", "RELEASE")) == ["TEXT Milk?", "END 2"]
+  })
+}
+
 test "on a full disk, a change that needs room ends the connection" {
   with_server(() => {
     _ = join("ann", "bo")
