@@ -152,6 +152,8 @@ pub fn State.ask_for_turn(edit self, seat: Seat) {
 }
 
 pub fn State.release(edit self, seat: Seat) {
+  // This runs on a full disk too, where a write that changes nothing would waste the reserve.
+  if @turn(seat) is :open | :wait { return }
   @change_call(seat.key, call => call.release(seat.side))
 }
 
@@ -261,7 +263,11 @@ pub fn State.confirm(edit self, seat: Seat, number: Size) {
     }
   }
 
-  @change_call(seat.key, call => call.confirm(seat.side, number))
+  // As in `release`, a repeat writes nothing.
+  if number > @call(seat.key).party(seat.side).confirmed {
+    @change_call(seat.key, call => call.confirm(seat.side, number))
+  }
+
   last = bound_at(seat.key, @call(seat.key).confirmed_by_both())
   keys = @messages.all().under(seat.key).through(last).keys()
   for done, key in keys {
