@@ -7,8 +7,9 @@ None.
 1. Once everything is delivered, we both have the same text in the same order, whatever our modes.
 2. My backspace removes a whole character, and never touches the other person's words.
 3. If text that I was given changes, I'm told exactly what was taken back and what replaces it.
-4. While I hold the turn, nothing new that the other person writes reaches me, they're told to
-   wait, and only I can end my turn.
+4. While I hold the turn, nothing new that the other person writes reaches me unless I give `LISTEN`,
+   they're told to wait, and only I can end my turn. All that they can cause is `KNOCKED` and
+   `CHANGED`, which have no text.
 5. I'm never timed out while I compose, however long I take.
 6. A reply that the relay accepted is never lost, even if it's held, a link drops or the relay
    crashes.
@@ -17,14 +18,22 @@ None.
    abbreviations.
 9. Text that I gave verbatim, or that came from an expansion, changes only when I erase it.
 10. When I open a call, I'm shown each of my own held replies, and never anyone else's.
+11. Once my first key has taken the turn, nothing new that the other person writes reaches me until I
+    give `SEND`, `RELEASE` or `LISTEN`, even across a crash.
+12. `LISTEN` frees just the replies that were held when I gave it, in order, and never costs me my
+    turn or my draft.
+13. However much the other person knocks, I get one `KNOCKED` at most until I next give `LISTEN` or
+    `CALL`, or take a new turn.
 
 ## Other rules
 - A call has two people, and anyone with a token may call anyone else in `TOKENS`.
 - A turn outlasts its holder's connection, with no time limit. The other side can still send, and
   their replies wait.
 - A sent message is final. Corrections are for the message that's being composed.
-- A ring can't be dismissed. It comes at every sign-in while the other person has a draft, the turn or
-  an unconfirmed message, even after their token is withdrawn.
+- A ring can't be dismissed. It comes at every sign-in while the other person has a draft, the turn, a
+  standing knock or an unconfirmed message, even after their token is withdrawn.
+- A knock rings as a message would. So it doesn't ring again for someone who has already rung, and it
+  waits while the holder has the turn in another call that's open.
 - A word ends at a space, or at Chinese or Japanese punctuation. A sentence ends at a space after `…`
   or any language's `.`, `!` or `?`, with or without closing quotes and brackets, or straight after
   `。`, `！` or `？`. `SEND` finishes both.
@@ -50,8 +59,18 @@ None.
   with the draft, and nothing is settled in a draft that was saved without it.
 - Messages that were sent before a turn began still reach its holder. The other side's draft, its
   corrections, `PARTNER typing` and `RING` all wait until the turn ends. `RING` waits only while the
-  holder has that call open.
+  holder has that call open. `LISTEN` lets through only the replies that were sent, with their
+  corrections.
 - The other side's `SAID` for a held reply also waits, so that both get the same order.
+- With `AUTOHOLD on`, a draft that has been erased to nothing is empty again, so the next key asks for
+  the turn. A draft of only spaces isn't empty.
+- A knock outlasts its sender's `SEND`, `RELEASE` and connection.
+- `CHANGED` doesn't wait for my pace, even if the `FIX` would have. It also comes if the text changed
+  just before my turn, and my pace had kept the `FIX` back until then. It doesn't come for a message
+  that's free to reach me, whose `FIX` is on its way.
+- A key that alters what I have causes `CHANGED`, as it would a `FIX`: an accent on the last letter
+  that I was given, or the end of a short form. `CHANGED` isn't taken back if the text is restored.
+- `CALL` discards the other person's unfinished message, so no `CHANGED` comes for it afterwards.
 - `SEND` also gives up a place as next. A draft of only spaces and invisible characters is blank.
   It can't be sent, and an expansion can't be blank either.
 - A joiner, a non-joiner or a variation selector after a space or a mark makes no difference to
@@ -62,9 +81,9 @@ None.
 - A call keeps up to 1,000 messages that either side has yet to confirm, and one more for the holder
   of the turn. After that `SEND` gets `ERR full`, and the draft stays. There's no quota for each
   caller, so one who writes to everyone can fill the store.
-- On a full disk, `RELEASE` and `GOT` still work, from the store's reserve of about 1 MB, so that held
-  replies can be read and room made. Any change that can't be saved gets `BYE down`, so that later
-  keys don't act on the wrong text.
+- On a full disk, `RELEASE`, `LISTEN` and `GOT` still work, from the store's reserve of about 1 MB, so
+  that held replies can be read and room made. Any change that can't be saved, such as a new knock,
+  gets `BYE down`, so that later keys don't act on the wrong text.
 - A public address gets `BYE bad_token` for 30 wrong tokens, and for one more every 2 s. Beyond that
   they get `BYE try_later`. A right token still signs in, so a guesser can't lock out a neighbor. Local
   and private addresses, such as a TLS proxy's, aren't counted.
