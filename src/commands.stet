@@ -1,6 +1,6 @@
 // The changes that callers make to the saved state. One that's refused is discarded whole.
 import ./abbreviations { Expansion, Short }
-import ./calls { CallKey, Seat, respects_other }
+import ./calls { CallKey, Seat, Turn, respects_other }
 import ./drafts { Draft, MessageText }
 import ./preferences { Mode, Pace, Preferences }
 import ./state { Message, State }
@@ -8,6 +8,7 @@ import ./state { Message, State }
 pub type Command =
   | set_mode(name: Text, Mode)
   | set_pace(name: Text, Pace)
+  | set_autohold(name: Text, Bool)
   | define(name: Text, Short, Expansion)
   | forget(name: Text, Short)
   | edit_draft(Seat, drafts.Edit)
@@ -19,15 +20,16 @@ pub type Command =
 // The seat that a command is given from, unless it's only about its caller's settings.
 pub spec fn Command.seat(self) -> Seat? {
   match self {
-    :set_mode(_, _) | :set_pace(_, _) | :define(_, _, _) | :forget(_, _) => none
+    :set_mode(_, _) | :set_pace(_, _) | :set_autohold(_, _) | :define(_, _, _) | :forget(_, _) =>
+      none
     :edit_draft(seat, _) | :send(seat) | :hold(seat) | :release(seat) | :confirm(seat, _) => seat
   }
 }
 
 pub spec fn Command.is_from(self, caller: Str) -> Bool {
   match self {
-    :set_mode(name, _) | :set_pace(name, _) | :define(name, _, _) | :forget(name, _) =>
-      name == caller
+    :set_mode(name, _) | :set_pace(name, _) | :set_autohold(name, _) => name == caller
+    :define(name, _, _) | :forget(name, _) => name == caller
     :edit_draft(seat, _) | :send(seat) | :hold(seat) | :release(seat) | :confirm(seat, _) => {
       seat.name() == caller
     }
@@ -77,6 +79,11 @@ pub fn run(edit state: State, command: Command) -> Text {
       and state.preferences_of(name) == Preferences { ..(old state).preferences_of(name), pace }
   }
 
+  claim if command is :set_autohold(name, autohold) {
+    succeeds
+      and state.preferences_of(name) == Preferences { ..(old state).preferences_of(name), autohold }
+  }
+
   claim if command is :define(name, short, long) {
     if (old state).can_define(name, short) {
       succeeds and state.expansion(name, short) == long
@@ -94,10 +101,26 @@ pub fn run(edit state: State, command: Command) -> Text {
   claim if command is :release(seat) { succeeds and state.turn(seat) is :open | :wait }
   claim if command is :edit_draft(seat, change) {
     if edited_draft(old state, seat, change) returns draft {
-      succeeds and state.draft(seat) == draft and state.turn(seat) == (old state).turn(seat)
+      succeeds and state.draft(seat) == draft
     } else {
-      fails
+      fails and state.call(seat.key) == (old state).call(seat.key)
     }
+  }
+
+  // With AUTOHOLD on, a draft's first key acts as HOLD. Any other edit leaves the turn as it is.
+  claim if succeeds and command is :edit_draft(seat, change) {
+    spec turn = (old state).turn(seat)
+    spec is_first_key = (old state).draft(seat).text == "" and change is :add(_) | :add_verbatim(_)
+    if is_first_key and (old state).preferences_of(seat.name()).autohold {
+      state.turn(seat) == if turn is :open | :yours { Turn.yours } else { Turn.next }
+    } else {
+      state.turn(seat) == turn
+    }
+  }
+
+  // No edit frees a reply, or holds back a message that was already free to go.
+  claim if command is :edit_draft(seat, _) {
+    state.call(seat.key).last_deliverable() == (old state).call(seat.key).last_deliverable()
   }
 
   // SEND is refused only if the draft is blank or doesn't fit. Otherwise it's saved as a message
@@ -125,9 +148,14 @@ pub fn run(edit state: State, command: Command) -> Text {
   match command {
     :set_mode(name, mode) => state.set_mode(name, mode)
     :set_pace(name, pace) => state.set_pace(name, pace)
+    :set_autohold(name, is_on) => state.set_autohold(name, is_on)
     :define(name, short, expansion) => state.define(name, short, expansion)
     :forget(name, short) => state.forget(name, short)
-    :edit_draft(seat, change) => state.set_draft(seat, edited_draft(state, seat, change))
+    :edit_draft(seat, change) => {
+      is_first_key = change is :add(_) | :add_verbatim(_) and state.draft(seat).text.is_empty()
+      state.set_draft(seat, edited_draft(state, seat, change))
+      if is_first_key and state.preferences_of(seat.name()).autohold { state.ask_for_turn(seat) }
+    }
     :send(seat) => {
       text = finished_draft(state, seat)
       is_held = state.turn(seat) is :wait | :next

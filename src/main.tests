@@ -16,6 +16,12 @@ fn with_server(files: [(Str, [u8])] = [], scene: fn()) {
   scenarios.run(main, settings: ["--listen", "127.0.0.1:8090", tokens], files: files, scene)
 }
 
+// Starts the relay on the files that an earlier one saved.
+fn with_saved_data(files: [(Str, [u8])], scene: fn()) {
+  paths = files.map(((name, _)) => "data/{name}")
+  with_server(files: List.filled_by(paths.size, i => (paths[i][..], files[i].1[..])), scene)
+}
+
 // Sends bytes on the named connection, which stays open, and returns the lines that come back.
 fn exchange(connection: Str, bytes: [u8]) -> List<Text> {
   write_bytes(connection, bytes, 200ms).bytes().utf8_lossy().lines().map(line => "{line}")
@@ -47,6 +53,13 @@ fn spoken(lines: List<Text>) -> List<Text> {
 }
 
 fn heard(connection: Str) -> List<Text> { spoken(receive(connection)) }
+
+// Kills the relay and starts it again, with nobody connected.
+fn crash() {
+  scenarios.kill()
+  start([])
+  for name in ["ann", "bo"] { close(name) }
+}
 
 // ## Signing in
 
@@ -514,6 +527,98 @@ test "when both ask for the turn at once, one has it and the other is next" {
   })
 }
 
+// ## The turn at the first key
+
+test "with AUTOHOLD on, the first key takes the turn, and erasing it doesn't give the turn up" {
+  with_server(() => {
+    start_call("words")
+    expect send("ann", "AUTOHOLD\nAUTOHOLD maybe") == ["AUTOHOLD off", "OK", "ERR bad_argument"]
+    expect send("ann", "AUTOHOLD on\nTYPE X") == ["OK", "OK", "DRAFT X", "TURN yours"]
+    expect receive("bo") == ["TURN wait", "PARTNER typing"]
+    expect send("bo", "TYPE Milk?\nSEND").has("OK held")
+    expect send("ann", "BACK") == ["OK", "DRAFT "]
+    expect send("ann", "TYPE Tea") == ["OK", "DRAFT Tea"]
+    expect send("ann", "SEND") == ["OK", "DRAFT ", "TURN open", "SAID 1 Tea", "TEXT Milk?", "END 2"]
+
+    crash()
+    expect sign_in("ann", "ann").first() == "WELCOME words 0 ann"
+    expect send("ann", "AUTOHOLD") == ["AUTOHOLD on", "OK"]
+    _ = sign_in("bo", "bo")
+    expect send("bo", "AUTOHOLD") == ["AUTOHOLD off", "OK"]
+  })
+}
+
+test "a first key asks to be next, and a later key or a refused one leaves the turn open" {
+  with_server(() => {
+    start_call("words")
+    for name in ["ann", "bo"] { _ = send(name, "AUTOHOLD on") }
+    _ = send("ann", "TYPE A")
+    expect send("bo", "VERBATIM B").last() == "TURN next"
+    _ = send("ann", "SEND")
+    expect receive("bo") == ["TURN yours", "PARTNER here", "TEXT A", "END 1"]
+    expect send("bo", "RELEASE\nTYPE ye") == ["OK", "TURN open", "OK", "DRAFT Bye"]
+    expect receive("ann") == ["TURN open"]
+    expect send("ann", "TYPE {"a".repeat(4_097)}") == ["ERR too_long"]
+    expect send("ann", "BACK\nBACKWORD\nCLEAR") == ["OK", "OK", "OK"]
+    expect receive("bo") == []
+  })
+}
+
+test "changing AUTOHOLD needs no call, and leaves the turn and the other settings as they are" {
+  with_server(() => {
+    _ = sign_in("ann", "ann")
+    expect send("ann", "PACE 9\nautohold ON\nMODE keys\nAUTOHOLD")
+      == ["OK", "OK", "OK", "AUTOHOLD on", "OK"]
+    expect send("ann", "CALL bo\nTYPE a").last() == "TURN yours"
+    expect send("ann", "AUTOHOLD off") == ["OK"]
+    expect send("ann", "RELEASE\nAUTOHOLD on") == ["OK", "TURN open", "OK"]
+    expect sign_in("tablet", "ann") == ["WELCOME keys 9 ann"]
+  })
+}
+
+test "when both press their first key at once, one has the turn and the other is next" {
+  with_server(() => {
+    start_call("words")
+    for name in ["ann", "bo"] { _ = send(name, "MODE keys\nAUTOHOLD on") }
+    replies = simulate(only: [], () => tasks.map(["ann", "bo"], name => send(name, "TYPE a")))
+    turns = replies.filter_map(lines => lines.filter(line => line.starts_with("TURN")).last())
+    expect turns.sorted() == ["TURN next", "TURN yours"]
+    for i, turn in turns {
+      expect spoken(replies[i]) == if turn == "TURN yours" { [] } else { ["TEXT a"] }
+    }
+  })
+}
+
+test "whatever fails, a first key is saved with its turn or not at all, and replies then wait" {
+  with_server(() => {
+    start_call("words")
+    _ = send("ann", "AUTOHOLD on")
+    reply = simulate(() => send("ann", "TYPE X"))
+
+    crash()
+    _ = join("bo", "ann")
+    _ = send("bo", "TYPE Milk?\nSEND")
+    back = join("ann", "bo")
+    if reply.has("OK") or back.has("DRAFT X") {
+      expect back == ["OK", "DRAFT X", "TURN yours", "PARTNER here"]
+    } else {
+      expect back == ["OK", "DRAFT ", "TURN open", "PARTNER here", "TEXT Milk?", "END 1"]
+    }
+  })
+}
+
+// The relay saved these before it had AUTOHOLD or KNOCK. Ann had chosen sentences, taken the turn
+// and typed "Tea", and Bo had replied.
+const files_before_autohold = embed "../test/data-before-autohold/"
+
+test "AUTOHOLD is off in the settings that an earlier relay saved" {
+  with_saved_data(files_before_autohold, () => {
+    expect sign_in("ann", "ann") == ["WELCOME sentences 0 ann", "RING bo"]
+    expect send("ann", "AUTOHOLD") == ["AUTOHOLD off", "OK"]
+    expect send("ann", "CALL bo") == ["OK", "DRAFT Tea", "TURN yours", "PARTNER away"]
+  })
+}
+
 // ## Pace
 
 test "each piece is followed by the time that it takes to read" {
@@ -696,8 +801,7 @@ test "a short form is expanded only if none of it is settled" {
 const old_files = embed "../test/data-before-settled/"
 
 test "nothing is settled in a draft that an earlier relay saved" {
-  paths = old_files.map(((name, _)) => "data/{name}")
-  with_server(files: List.filled_by(paths.size, i => (paths[i][..], old_files[i].1[..])), () => {
+  with_saved_data(old_files, () => {
     expect join("ann", "bo").has("DRAFT I have ms")
     expect spoken(send("ann", "SEND")) == ["SAID 1 I have my sister", "TEXT Milk?", "END 2"]
   })
@@ -894,7 +998,16 @@ test "on a full disk, a change that needs room ends the connection" {
     _ = join("ann", "bo")
     _ = send("ann", "TYPE no")
     fill_disk()
-    line = each("HOLD", "SEND", "TYPE x", "VERBATIM x", "MODE keys", "PACE 9", "DEFINE u you")
+    line = each(
+      "HOLD",
+      "SEND",
+      "TYPE x",
+      "VERBATIM x",
+      "MODE keys",
+      "PACE 9",
+      "AUTOHOLD on",
+      "DEFINE u you",
+    )
     expect send("ann", line) == ["BYE down"]
   })
 }

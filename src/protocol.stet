@@ -9,6 +9,8 @@ import ./refusal { Refusal }
 pub type Request =
   | set_mode(Mode)
   | set_pace(Pace)
+  | set_autohold(Bool)
+  | show_autohold
   | define(Short, Expansion)
   | forget(Short)
   | list_abbreviations
@@ -31,6 +33,11 @@ pub fn parse(line: [u8]) -> Request {
   match verb.upper_ascii() {
     "MODE" => :set_mode(Mode.from_name(argument.lower_ascii()) else fail Refusal.bad_argument)
     "PACE" => :set_pace(parse_number(argument))
+    "AUTOHOLD" => if argument.is_blank() {
+      :show_autohold
+    } else {
+      :set_autohold(parse_switch(argument))
+    }
     "DEFINE" => parse_definition(parse_text(argument))
     "FORGET" => :forget(parse_short(parse_text(argument)))
     "LIST" => alone(:list_abbreviations, argument)
@@ -65,6 +72,14 @@ fn parse_definition(argument: Str) -> Request {
 fn parse_short(word: Str) -> Short {
   if word.is_empty() or word.has(' ') { fail Refusal.bad_argument }
   Short.of(word) else fail Refusal.too_long
+}
+
+fn parse_switch(argument: Str) -> Bool {
+  match argument.lower_ascii() {
+    "on" => true
+    "off" => false
+    else => fail Refusal.bad_argument
+  }
 }
 
 fn parse_number(argument: Str) -> Size {

@@ -11,6 +11,7 @@ test "a command with the wrong argument is refused" {
     "BACK two",
     "PACE",
     "PACE -1",
+    "AUTOHOLD on off",
     "GOT 99999999999999999999",
     "CALL",
     "DEFINE dr. doctor",

@@ -18,7 +18,7 @@ pub data View { preferences: Preferences, call: feed.View?, other_callers: List<
 pub fn Session.new(name: Str) -> Session { Session { name } }
 
 pub fn Session.welcome(self, state: State) -> Text {
-  Preferences { mode, pace } = state.preferences_of(@name)
+  Preferences { mode, pace, .. } = state.preferences_of(@name)
   "WELCOME {mode.name} {pace} {@name}\n"
 }
 
@@ -53,6 +53,10 @@ pub fn Session.accept(
   match request {
     :set_mode(mode) => :save(:set_mode(@name, mode))
     :set_pace(pace) => :save(:set_pace(@name, pace))
+    :set_autohold(is_on) => :save(:set_autohold(@name, is_on))
+    :show_autohold => {
+      :reply("AUTOHOLD {if state.preferences_of(@name).autohold { "on" } else { "off" }}\nOK")
+    }
     :define(short, expansion) => :save(:define(@name, short, expansion))
     :forget(short) => :save(:forget(@name, short))
     :list_abbreviations => {

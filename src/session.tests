@@ -30,6 +30,7 @@ type Conversation {
 type Model {
   calls: List<Conversation> = List.filled(names.size * names.size, Conversation {}),
   has_abbreviation: List<Bool> = List.filled(names.size, false),
+  has_autohold: List<Bool> = List.filled(names.size, false),
 }
 
 fn Model.call(self, one: Int, other: Int) -> edit Conversation {
@@ -300,9 +301,10 @@ fn Client.read_to_end(edit self, state: State, model: Model, edit now: Monotonic
 fn act(edit client: Client, edit state: State, edit model: Model, edit rng: random.Rng) {
   who = client.who
   has_abbreviation = model.has_abbreviation[who]
+  has_autohold = model.has_autohold[who]
   edit call = model.call(who, client.partner)
   var expected = "OK"
-  line: Text = match rng.below(31) {
+  line: Text = match rng.below(33) {
     0 | 1 | 2 => {
       count = rng.below(3) + 1
       for _ in 0..count { call.erase_key(who) }
@@ -349,7 +351,16 @@ fn act(edit client: Client, edit state: State, edit model: Model, edit rng: rand
       if has_abbreviation { expected = "DEFINED u {meanings[who].join("")}\nOK" }
       "LIST"
     }
+    16 => {
+      model.has_autohold[who] = rng.below(3) == 0
+      if model.has_autohold[who] { "AUTOHOLD on" } else { "AUTOHOLD off" }
+    }
+    17 => {
+      expected = if has_autohold { "AUTOHOLD on\nOK" } else { "AUTOHOLD off\nOK" }
+      "AUTOHOLD"
+    }
     else => {
+      if has_autohold and call.drafts[who].is_empty() { call.hold(who) }
       is_verbatim = rng.below(6) == 0
       keys = List.filled_by(rng.below(4) + 1, _ => keyboard[rng.below(keyboard.size)])
       for key in keys { call.press(who, key, has_abbreviation and not is_verbatim) }

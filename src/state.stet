@@ -96,6 +96,10 @@ pub fn State.set_pace(edit self, name: Str, pace: Pace) {
   @preferences.put(name, Preferences { ..@preferences_of(name), pace })
 }
 
+pub fn State.set_autohold(edit self, name: Str, autohold: Bool) {
+  @preferences.put(name, Preferences { ..@preferences_of(name), autohold })
+}
+
 // ## Abbreviations
 
 pub fn State.expansion(self, name: Str, short: Str) -> Expansion? { @expansions.get((name, short)) }
