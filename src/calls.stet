@@ -52,10 +52,11 @@ pub data Party {
 } where settled <= draft.size
 
 // Taking the turn reserves the next number for the holder's message. A reply is saved like any
-// other message, but gets a later number, and readers stop at the reserved one until the turn ends.
+// other message, but gets a later number, and readers stop at the reserved one until the turn ends,
+// or until the holder listens, which reserves a later one.
 data Hold { side: Side, number: Size, is_other_next: Bool = false }
 
-// Messages are numbered in the order that both sides get them. A turn that ends with no message
+// Messages are numbered in the order that both sides get them. A reserved number that's given up
 // leaves a gap.
 pub type Call {
   first: Party = Party {},
@@ -156,6 +157,27 @@ pub fn Call.release(edit self, side: Side) {
   }
 }
 
+// Frees the replies that are held, by moving the holder's reserved number past them.
+pub fn Call.listen(edit self, side: Side) {
+  require @turn(side) is :yours
+  claim @turn(side) is :yours and @turn(side.other()) == (old self).turn(side.other())
+  claim @party(side) == (old self).party(side)
+  claim respects_other(old self, self, side)
+
+  // The holder's number comes straight after the freed replies, and stays if there were none.
+  claim not @has_held_replies()
+  claim if (old self).has_held_replies() {
+    @last_deliverable() == old @last_number
+  } else {
+    @last_deliverable() == (old self).last_deliverable()
+  }
+
+  if @has_held_replies() and edit @hold is some(hold) {
+    @last_number += 1
+    hold.number = @last_number
+  }
+}
+
 fn Call.give_turn(edit self, side: Side) {
   @last_number += 1
   @hold = Hold { side, number: @last_number }
@@ -167,6 +189,8 @@ fn Call.give_turn(edit self, side: Side) {
 pub fn Call.last_deliverable(self) -> Size {
   if @hold is some(hold) { hold.number - 1 } else { @last_number }
 }
+
+pub fn Call.has_held_replies(self) -> Bool { @hold is some(hold) and hold.number < @last_number }
 
 // Empties a side's draft, and returns the number of the message that it becomes. That ends their
 // turn, or their wait for it.

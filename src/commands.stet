@@ -15,6 +15,7 @@ pub type Command =
   | send(Seat)
   | hold(Seat)
   | release(Seat)
+  | listen(Seat)
   | confirm(Seat, number: Size)
 
 // The seat that a command is given from, unless it's only about its caller's settings.
@@ -23,6 +24,7 @@ pub spec fn Command.seat(self) -> Seat? {
     :set_mode(_, _) | :set_pace(_, _) | :set_autohold(_, _) | :define(_, _, _) | :forget(_, _) =>
       none
     :edit_draft(seat, _) | :send(seat) | :hold(seat) | :release(seat) | :confirm(seat, _) => seat
+    :listen(seat) => seat
   }
 }
 
@@ -33,6 +35,7 @@ pub spec fn Command.is_from(self, caller: Str) -> Bool {
     :edit_draft(seat, _) | :send(seat) | :hold(seat) | :release(seat) | :confirm(seat, _) => {
       seat.name() == caller
     }
+    :listen(seat) => seat.name() == caller
   }
 }
 
@@ -140,8 +143,28 @@ pub fn run(edit state: State, command: Command) -> Text {
     }
   }
 
+  // LISTEN is for the holder. It frees every reply that's been sent, and costs neither side their
+  // place. Any later reply is held, since the turn goes on.
+  claim if command is :listen(seat) {
+    spec was = (old state).call(seat.key)
+    spec now = state.call(seat.key)
+    if was.turn(seat.side) is :yours {
+      succeeds
+        and now.turn(seat.side) is :yours
+        and now.turn(seat.side.other()) == was.turn(seat.side.other())
+        and now.last_deliverable()
+          == if was.last_number > was.last_deliverable() + 1 {
+            was.last_number
+          } else {
+            was.last_deliverable()
+          }
+    } else {
+      fails and now == was
+    }
+  }
+
   // A draft changes only when its writer edits it or sends it.
-  claim if command is :hold(seat) | :release(seat) | :confirm(seat, _) {
+  claim if command is :hold(seat) | :release(seat) | :listen(seat) | :confirm(seat, _) {
     state.draft(seat) == (old state).draft(seat)
   }
 
@@ -164,6 +187,7 @@ pub fn run(edit state: State, command: Command) -> Text {
     }
     :hold(seat) => state.ask_for_turn(seat)
     :release(seat) => state.release(seat)
+    :listen(seat) => state.listen(seat)
     :confirm(seat, number) => state.confirm(seat, number)
   }
 

@@ -619,6 +619,100 @@ test "AUTOHOLD is off in the settings that an earlier relay saved" {
   })
 }
 
+// ## Listening
+
+test "LISTEN frees the held replies, and leaves the turn, both drafts and later replies as they are" {
+  with_server(() => {
+    start_call("words")
+    _ = send("ann", "HOLD\nTYPE Tea")
+    _ = send("bo", "TYPE Milk?\nSEND\nTYPE Sugar?\nSEND\nHOLD\nTYPE Or ")
+    expect send("ann", "LISTEN") == ["OK", "TEXT Milk?", "END 2", "TEXT Sugar?", "END 3"]
+    expect receive("bo") == ["SAID 2 Milk?", "SAID 3 Sugar?"]
+    for name in ["ann", "bo"] { expect send(name, "GOT 3") == ["OK"] }
+
+    _ = send("bo", "TYPE cake?\nSEND")
+    expect send("bo", "CALL ann").filter(line => line.starts_with("HELD")) == ["HELD 5 Or cake?"]
+    expect receive("ann") == []
+    expect spoken(send("ann", "SEND")) == ["SAID 4 Tea", "TEXT Or ", "TEXT cake?", "END 5"]
+  })
+}
+
+test "LISTEN needs a call and the turn, and changes no number if nothing is held" {
+  with_server(() => {
+    _ = sign_in("cy", "cy")
+    expect send("cy", "LISTEN") == ["ERR no_call"]
+    start_call("words")
+    expect send("ann", "LISTEN\nHOLD\nLISTEN") == ["ERR not_yours", "OK", "TURN yours", "OK"]
+    expect send("bo", "LISTEN\nHOLD\nLISTEN")
+      == ["TURN wait", "ERR not_yours", "OK", "TURN next", "ERR not_yours"]
+    expect spoken(send("ann", "TYPE Hi\nSEND")) == ["SAID 1 Hi"]
+  })
+}
+
+test "a reply that races with LISTEN is either freed or held, and both get the same order" {
+  with_server(() => {
+    start_call("words")
+    _ = send("ann", "HOLD\nTYPE Tea")
+    _ = send("bo", "TYPE Milk?\nSEND\nTYPE Sugar?")
+    (ann, bo) =
+      simulate(only: [], () => tasks.all(() => send("ann", "LISTEN"), () => send("bo", "SEND")))
+    expect bo.has("OK held")
+
+    rest = spoken(send("ann", "SEND"))
+    if ann.has("END 3") {
+      expect ann == ["OK", "TEXT Milk?", "END 2", "TEXT Sugar?", "END 3"] and rest == ["SAID 4 Tea"]
+      expect spoken(bo) + heard("bo") == ["SAID 2 Milk?", "SAID 3 Sugar?", "TEXT Tea", "END 4"]
+    } else {
+      expect ann == ["OK", "TEXT Milk?", "END 2"] and rest == ["SAID 3 Tea", "TEXT Sugar?", "END 4"]
+      expect spoken(bo) + heard("bo") == ["SAID 2 Milk?", "TEXT Tea", "END 3", "SAID 4 Sugar?"]
+    }
+  })
+}
+
+test "whatever fails, LISTEN costs no turn, draft or reply, and frees no later reply" {
+  with_server(() => {
+    start_call("words")
+    _ = send("ann", "HOLD\nTYPE Tea")
+    _ = send("bo", "TYPE Milk?\nSEND")
+    reply = simulate(() => send("ann", "LISTEN"))
+
+    crash()
+    _ = join("bo", "ann")
+    _ = send("bo", "TYPE Sugar?\nSEND")
+    back = join("ann", "bo")
+    expect back.has("DRAFT Tea") and back.has("TURN yours")
+    rest = spoken(send("ann", "SEND"))
+    if reply.has("OK") or back.has("END 2") {
+      expect spoken(back) == ["TEXT Milk?", "END 2"]
+      expect rest == ["SAID 3 Tea", "TEXT Sugar?", "END 4"]
+    } else {
+      expect spoken(back) == []
+      expect rest == ["SAID 1 Tea", "TEXT Milk?", "END 2", "TEXT Sugar?", "END 3"]
+    }
+  })
+}
+
+test "LISTEN works on a full disk, so that the held replies can be read and confirmed" {
+  with_server(() => {
+    start_call("words")
+    _ = send("ann", "HOLD")
+    _ = send("bo", "TYPE Milk?\nSEND")
+    fill_disk()
+    expect send("ann", "LISTEN") == ["OK", "TEXT Milk?", "END 2"]
+    for name in ["ann", "bo"] { expect send(name, "GOT 2").last() == "OK" }
+  })
+}
+
+test "a holder who repeats LISTEN on a full disk doesn't use up the room to end their turn" {
+  with_server(() => {
+    start_call("words")
+    _ = send("ann", "HOLD\nTYPE {"x".repeat(4_096)}")
+    fill_disk()
+    expect write_bytes("ann", "LISTEN\n".repeat(500), 30s).bytes() == "OK\n".repeat(500)
+    expect send("ann", "RELEASE") == ["OK", "TURN open"]
+  })
+}
+
 // ## Pace
 
 test "each piece is followed by the time that it takes to read" {
@@ -951,6 +1045,7 @@ test "whatever fails, a reply is either still a draft or held once, and an accep
 table Move | line: Str {
   hold     | "HOLD"
   release  | "RELEASE"
+  listen   | "LISTEN"
   reply    | "TYPE hi\nSEND"
 }
 

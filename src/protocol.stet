@@ -19,6 +19,7 @@ pub type Request =
   | send
   | hold
   | release
+  | listen
   | confirm(number: Size)
 
 // Returns the token of a line such as `HELLO token`.
@@ -50,6 +51,7 @@ pub fn parse(line: [u8]) -> Request {
     "SEND" => alone(:send, argument)
     "HOLD" => alone(:hold, argument)
     "RELEASE" => alone(:release, argument)
+    "LISTEN" => alone(:listen, argument)
     "GOT" => :confirm(parse_number(argument))
     else => fail Refusal.unknown
   }

@@ -7,6 +7,7 @@ test "a command with the wrong argument is refused" {
     "BACKWORD 2",
     "HOLD on",
     "RELEASE me",
+    "LISTEN now",
     "LIST all",
     "BACK two",
     "PACE",

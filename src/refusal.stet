@@ -6,5 +6,6 @@ pub type Refusal =
   | no_call         // The command needs a CALL first.
   | too_long        // The draft or the abbreviation would be over its limit.
   | empty           // There's nothing to send.
+  | not_yours       // LISTEN is for whoever has the turn.
   | not_delivered   // GOT named a message that this connection hasn't been given.
   | full            // There are too many abbreviations, or unconfirmed messages.

@@ -75,6 +75,7 @@ pub fn Session.accept(
     :send => :save(:send(@open_feed().seat))
     :hold => :save(:hold(@open_feed().seat))
     :release => :save(:release(@open_feed().seat))
+    :listen => :save(:listen(@open_feed().seat))
     :confirm(number) => {
       if number > @open_feed().delivered { fail Refusal.not_delivered }
       :save(:confirm(@open_feed().seat, number))

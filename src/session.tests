@@ -77,6 +77,13 @@ fn Conversation.release(edit self, who: Int) {
 }
 
 // Returns the reply.
+fn Conversation.listen(edit self, who: Int) -> Text {
+  if @holder != who { return "ERR not_yours" }
+  @transcript += replace(edit @held, [])
+  "OK"
+}
+
+// Returns the reply.
 fn Conversation.send(edit self, who: Int, expands: Bool) -> Text {
   if @drafts[who].all(key => key == " ") { return "ERR empty" }
   if expands { @finish_word(who) }
@@ -188,7 +195,7 @@ fn Client.read(edit self, state: State, model: Model, now: MonotonicTime) -> Boo
     rest = after_verb else panic("a line has no argument")
     match verb {
       "TEXT" | "FIX" => {
-        // Someone who has the turn only gets what was sent before they took it.
+        // Someone who has the turn only gets what was sent before they took it, or last listened.
         expect call.holder != @who or @transcript.size < call.transcript.size
         (removed, added) = if verb == "FIX" { rest.cut('\t') } else { ("", some(rest)) }
         ends_message = lines.get(i + 1) is some(after) and after.starts_with("END")
@@ -304,7 +311,7 @@ fn act(edit client: Client, edit state: State, edit model: Model, edit rng: rand
   has_autohold = model.has_autohold[who]
   edit call = model.call(who, client.partner)
   var expected = "OK"
-  line: Text = match rng.below(33) {
+  line: Text = match rng.below(34) {
     0 | 1 | 2 => {
       count = rng.below(3) + 1
       for _ in 0..count { call.erase_key(who) }
@@ -358,6 +365,10 @@ fn act(edit client: Client, edit state: State, edit model: Model, edit rng: rand
     17 => {
       expected = if has_autohold { "AUTOHOLD on\nOK" } else { "AUTOHOLD off\nOK" }
       "AUTOHOLD"
+    }
+    18 => {
+      expected = call.listen(who)
+      "LISTEN"
     }
     else => {
       if has_autohold and call.drafts[who].is_empty() { call.hold(who) }

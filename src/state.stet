@@ -161,6 +161,14 @@ pub fn State.release(edit self, seat: Seat) {
   @change_call(seat.key, call => call.release(seat.side))
 }
 
+pub fn State.listen(edit self, seat: Seat) {
+  if @turn(seat) is not :yours { fail Refusal.not_yours }
+
+  // As in `release`, nothing is written if nothing would change.
+  if not @call(seat.key).has_held_replies() { return }
+  @change_call(seat.key, call => call.listen(seat.side))
+}
+
 // ## Messages
 
 pub spec fn State.message(self, key: CallKey, number: Int) -> Message? {

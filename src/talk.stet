@@ -157,8 +157,8 @@ fn respond(edit session: Session, take permit: Permit, line: [u8], tokens: confi
       reply
     }
     :save(command) => database.change(rules.no_caller(), (state, tx) => {
-      // GOT is how room is made, and held replies can't be confirmed until the turn ends.
-      if command is :confirm(_, _) | :release(_) { tx.allow_when_full() }
+      // GOT is how room is made, and held replies can't be confirmed until they're freed.
+      if command is :confirm(_, _) | :release(_) | :listen(_) { tx.allow_when_full() }
       commands.run(edit state, command)
     })
   }
