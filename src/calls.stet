@@ -54,7 +54,7 @@ pub data Party {
 // Taking the turn reserves the next number for the holder's message. A reply is saved like any
 // other message, but gets a later number, and readers stop at the reserved one until the turn ends,
 // or until the holder listens, which reserves a later one.
-data Hold { side: Side, number: Size, is_other_next: Bool = false }
+data Hold { side: Side, number: Size, is_other_next: Bool = false, is_knocked: Bool = false }
 
 // Messages are numbered in the order that both sides get them. A reserved number that's given up
 // leaves a gap.
@@ -63,6 +63,7 @@ pub type Call {
   second: Party = Party {},
   pub readonly last_number: Size = 0,
   hold: Hold? = none,
+  last_knock: Size = 0,  // Knocks are numbered, so that a reader can tell a new one from the last.
 }
   claim max(@first.confirmed, @second.confirmed) <= @last_number
   // A held reply is never taken for one that has arrived.
@@ -104,6 +105,8 @@ pub spec fn respects_other(before: Call, after: Call, side: Side) -> Bool {
     and (before.turn(other) is not :next or after.turn(other) is :next | :yours)
     // It doesn't hold back a message that was already free to go.
     and after.last_deliverable() >= before.last_deliverable()
+    // It doesn't repeat or take back a knock that stands.
+    and (before.knock_for(other) is none or after.knock_for(other) == before.knock_for(other))
 }
 
 pub fn Call.draft(self, side: Side) -> Draft {
@@ -157,11 +160,12 @@ pub fn Call.release(edit self, side: Side) {
   }
 }
 
-// Frees the replies that are held, by moving the holder's reserved number past them.
+// Frees the replies that are held, by moving the holder's reserved number past them. That answers
+// any knock.
 pub fn Call.listen(edit self, side: Side) {
   require @turn(side) is :yours
   claim @turn(side) is :yours and @turn(side.other()) == (old self).turn(side.other())
-  claim @party(side) == (old self).party(side)
+  claim @party(side) == (old self).party(side) and @knock_for(side) is none
   claim respects_other(old self, self, side)
 
   // The holder's number comes straight after the freed replies, and stays if there were none.
@@ -172,10 +176,29 @@ pub fn Call.listen(edit self, side: Side) {
     @last_deliverable() == (old self).last_deliverable()
   }
 
-  if @has_held_replies() and edit @hold is some(hold) {
+  edit hold = @hold else panic("the listener has the turn")
+  hold.is_knocked = false
+  if hold.number < @last_number {
     @last_number += 1
     hold.number = @last_number
   }
+}
+
+// Asks the holder to listen.
+pub fn Call.knock(edit self, side: Side) {
+  require @turn(side) is :wait | :next and @knock_for(side.other()) is none
+  claim @knock_for(side.other()) is some(number) and number > old @last_knock
+  claim @turn(side) == (old self).turn(side) and @party(side) == (old self).party(side)
+  claim respects_other(old self, self, side)
+
+  edit hold = @hold else panic("the other side has the turn")
+  hold.is_knocked = true
+  @last_knock += 1
+}
+
+// If this side has the turn and a knock stands, returns the knock's number.
+pub fn Call.knock_for(self, side: Side) -> Size? {
+  if @hold is some(hold) and hold.side == side and hold.is_knocked { @last_knock } else { none }
 }
 
 fn Call.give_turn(edit self, side: Side) {
@@ -236,10 +259,12 @@ pub fn Call.confirm(edit self, side: Side, number: Size) {
 // Nobody needs the messages up to this number any more.
 pub fn Call.confirmed_by_both(self) -> Size { min(@first.confirmed, @second.confirmed) }
 
-// Whether the other side is composing, or has sent something that this side hasn't confirmed.
+// Whether the other side is composing, is knocking, or has sent something that this side hasn't
+// confirmed.
 pub fn Call.has_news_for(self, side: Side) -> Bool {
   other = @party(side.other())
   not other.draft.is_empty()
     or @turn(side.other()) is :yours
+    or @knock_for(side) is not none
     or other.last_sent > @party(side).confirmed
 }

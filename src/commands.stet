@@ -16,6 +16,7 @@ pub type Command =
   | hold(Seat)
   | release(Seat)
   | listen(Seat)
+  | knock(Seat)
   | confirm(Seat, number: Size)
 
 // The seat that a command is given from, unless it's only about its caller's settings.
@@ -24,7 +25,7 @@ pub spec fn Command.seat(self) -> Seat? {
     :set_mode(_, _) | :set_pace(_, _) | :set_autohold(_, _) | :define(_, _, _) | :forget(_, _) =>
       none
     :edit_draft(seat, _) | :send(seat) | :hold(seat) | :release(seat) | :confirm(seat, _) => seat
-    :listen(seat) => seat
+    :listen(seat) | :knock(seat) => seat
   }
 }
 
@@ -35,7 +36,7 @@ pub spec fn Command.is_from(self, caller: Str) -> Bool {
     :edit_draft(seat, _) | :send(seat) | :hold(seat) | :release(seat) | :confirm(seat, _) => {
       seat.name() == caller
     }
-    :listen(seat) => seat.name() == caller
+    :listen(seat) | :knock(seat) => seat.name() == caller
   }
 }
 
@@ -163,8 +164,35 @@ pub fn run(edit state: State, command: Command) -> Text {
     }
   }
 
+  // KNOCK is for the side that waits. It leaves a knock standing, and the turn as it was.
+  claim if command is :knock(seat) {
+    spec was = (old state).call(seat.key)
+    spec now = state.call(seat.key)
+    if was.turn(seat.side) is :wait | :next {
+      succeeds
+        and now.knock_for(seat.side.other()) is not none
+        and now.turn(seat.side) == was.turn(seat.side)
+    } else {
+      fails and now == was
+    }
+  }
+
+  // Nothing else starts a knock, and it ends just when the holder listens or their turn ends.
+  claim if command.seat() is some(seat) {
+    spec was = (old state).call(seat.key)
+    spec now = state.call(seat.key)
+    spec is_answered = command is :listen(_) or now.turn(seat.side) is not :yours
+    now.knock_for(seat.side) == (if is_answered { none } else { was.knock_for(seat.side) })
+      and (command is :knock(_)
+        or now.knock_for(seat.side.other()) == was.knock_for(seat.side.other()))
+  }
+
   // A draft changes only when its writer edits it or sends it.
-  claim if command is :hold(seat) | :release(seat) | :listen(seat) | :confirm(seat, _) {
+  claim if command is :hold(seat)
+      | :release(seat)
+      | :listen(seat)
+      | :knock(seat)
+      | :confirm(seat, _) {
     state.draft(seat) == (old state).draft(seat)
   }
 
@@ -188,6 +216,7 @@ pub fn run(edit state: State, command: Command) -> Text {
     :hold(seat) => state.ask_for_turn(seat)
     :release(seat) => state.release(seat)
     :listen(seat) => state.listen(seat)
+    :knock(seat) => state.knock(seat)
     :confirm(seat, number) => state.confirm(seat, number)
   }
 

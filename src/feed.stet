@@ -19,7 +19,13 @@ pub type Next =
 pub type Partner = away | here | typing
 
 // All that a feed needs from the saved state. While that's unchanged, the feed has no news.
-pub data View { draft: Text, turn: Turn, partner: Partner, next: Next }
+pub data View {
+  draft: Text,
+  turn: Turn,
+  partner: Partner,
+  next: Next,
+  knock: Size?,  // the number of the knock that stands against the reader's turn
+}
 
 data LastPiece { sent_at: MonotonicTime, characters: Size }
 
@@ -29,6 +35,7 @@ pub type Feed {
   shown: Text = "",              // what the reader has so far of the other person's next message
   last_piece: LastPiece? = none,
   told: List<Text> = [],  // the notices that stand
+  told_knock: Size? = none,
 }
 
 // What was written to an earlier connection may never have arrived, so a feed starts after the last
@@ -64,6 +71,7 @@ spec fn Feed.comes_next(self, state: State, next: Next) -> Bool {
 pub fn Feed.view(self, state: State, is_partner_here: Bool) -> View {
   claim @comes_next(state, result.next)
   claim result.draft == state.draft(@seat).text and result.turn == state.turn(@seat)
+  claim result.knock == state.call(@seat.key).knock_for(@seat.side)
   claim (result.partner is :away) == not is_partner_here
   claim result.turn is not :yours or result.partner is not :typing
 
@@ -79,7 +87,13 @@ pub fn Feed.view(self, state: State, is_partner_here: Bool) -> View {
 
   is_typing = turn is not :yours and not their_draft.is_empty()
   partner: Partner = if not is_partner_here { :away } else if is_typing { :typing } else { :here }
-  View { draft: call.party(@seat.side).draft, turn, partner, next }
+  View {
+    draft: call.party(@seat.side).draft,
+    turn,
+    partner,
+    next,
+    knock: call.knock_for(@seat.side),
+  }
 }
 
 // Returns the lines that are due, as far as the end of one message. Only the other person's text is
@@ -111,6 +125,7 @@ pub fn Feed.catch_up(edit self, view: View, preferences: Preferences, now: Monot
   ]
   var output = notices.filter(notice => not @told.has(notice)).join("")
   @told = notices
+  output.add(@alerts(view))
 
   match view.next {
     :own_message(number, text) => {
@@ -129,6 +144,14 @@ pub fn Feed.catch_up(edit self, view: View, preferences: Preferences, now: Monot
     :held => {}
   }
 
+  output
+}
+
+// Returns the notices that can interrupt a turn. Each comes once, and has no text.
+fn Feed.alerts(edit self, view: View) -> Text {
+  var output = ""
+  if view.knock is not none and view.knock != @told_knock { output.add("KNOCKED\n") }
+  @told_knock = view.knock
   output
 }
 

@@ -611,7 +611,7 @@ test "whatever fails, a first key is saved with its turn or not at all, and repl
 // and typed "Tea", and Bo had replied.
 const files_before_autohold = embed "../test/data-before-autohold/"
 
-test "AUTOHOLD is off in the settings that an earlier relay saved" {
+test "AUTOHOLD is off and no knock stands in what an earlier relay saved" {
   with_saved_data(files_before_autohold, () => {
     expect sign_in("ann", "ann") == ["WELCOME sentences 0 ann", "RING bo"]
     expect send("ann", "AUTOHOLD") == ["AUTOHOLD off", "OK"]
@@ -710,6 +710,105 @@ test "a holder who repeats LISTEN on a full disk doesn't use up the room to end 
     fill_disk()
     expect write_bytes("ann", "LISTEN\n".repeat(500), 30s).bytes() == "OK\n".repeat(500)
     expect send("ann", "RELEASE") == ["OK", "TURN open"]
+  })
+}
+
+// ## Knocking
+
+test "the holder hears one knock until they listen, and none from an earlier turn" {
+  with_server(() => {
+    start_call("words")
+    expect send("bo", "KNOCK") == ["ERR not_waiting"]
+    expect send("ann", "HOLD\nKNOCK") == ["OK", "TURN yours", "ERR not_waiting"]
+    expect send("bo", "LISTEN") == ["TURN wait", "ERR not_yours"]
+    expect send("bo", "KNOCK\nKNOCK\nKNOCK") == ["OK", "OK", "OK"]
+    expect receive("ann") == ["KNOCKED"]
+    expect send("ann", "LISTEN") == ["OK"]
+    expect send("bo", "KNOCK") == ["OK"]
+    expect receive("ann") == ["KNOCKED"]
+    expect send("ann", "TYPE Hi\nSEND")
+      == ["OK", "DRAFT Hi", "OK", "DRAFT ", "TURN open", "SAID 1 Hi"]
+    expect send("ann", "HOLD") == ["OK", "TURN yours"]
+  })
+}
+
+test "a knock needs a call, keeps its sender's place, and stands whatever else they do" {
+  with_server(() => {
+    _ = sign_in("cy", "cy")
+    expect send("cy", "KNOCK") == ["ERR no_call"]
+    start_call("words")
+    _ = send("ann", "HOLD")
+    _ = send("bo", "HOLD\nTYPE Hey")
+    expect send("bo", "KNOCK") == ["OK"]
+    _ = send("bo", "RELEASE\nKNOCK\nSEND\nKNOCK\nCALL ann\nKNOCK")
+    expect receive("ann") == ["KNOCKED"]
+    expect send("ann", "HOLD\nTYPE a\nCLEAR") == ["OK", "OK", "DRAFT a", "OK", "DRAFT "]
+    expect send("ann", "CALL bo") == ["OK", "DRAFT ", "TURN yours", "PARTNER here", "KNOCKED"]
+
+    // It doesn't pass on with the turn.
+    _ = send("bo", "HOLD")
+    _ = send("ann", "RELEASE")
+    expect receive("bo") == ["TURN yours", "SAID 2 Hey"]
+  })
+}
+
+test "a knock rings a holder who is in another call, and outlasts a crash" {
+  with_server(() => {
+    start_call("words")
+    _ = send("ann", "HOLD\nCALL cy")
+    _ = send("bo", "KNOCK")
+    expect receive("ann") == ["RING bo"]
+
+    crash()
+    expect sign_in("ann", "ann") == ["WELCOME words 0 ann", "RING bo"]
+    expect send("ann", "CALL bo") == ["OK", "DRAFT ", "TURN yours", "PARTNER away", "KNOCKED"]
+    _ = send("ann", "LISTEN")
+    expect sign_in("tablet", "ann") == ["WELCOME words 0 ann"]
+  })
+}
+
+test "freed replies come at the holder's pace, and a knock comes at once" {
+  with_server(() => {
+    start_call("words")
+    _ = send("ann", "PACE 60\nHOLD")
+    _ = send("bo", "TYPE One two three\nSEND")
+    listened_at = checkpoint().at
+    expect send("ann", "LISTEN") == ["OK", "TEXT One "]
+    _ = send("bo", "TYPE Four\nSEND\nKNOCK")
+    expect receive("ann") == ["KNOCKED"]
+
+    for (due, lines) in [(4_000, "TEXT two \n"), (8_000, "TEXT three\nEND 2\n")] {
+      reply = scenarios.write_bytes_until("ann", "", 5s, sofar => not sofar.bytes().is_empty())
+      expect reply.bytes() == lines and due <= checkpoint().at - listened_at <= due + 200
+    }
+
+    wait(1m)
+    expect send("ann", "RELEASE") == ["OK", "TURN open", "TEXT Four", "END 4"]
+  })
+}
+
+test "a knock that races with LISTEN is either answered by it, or heard once" {
+  with_server(() => {
+    start_call("words")
+    _ = send("ann", "HOLD")
+    _ = send("bo", "KNOCK")
+    expect receive("ann") == ["KNOCKED"]
+    (ann, _) =
+      simulate(only: [], () => tasks.all(() => send("ann", "LISTEN"), () => send("bo", "KNOCK")))
+    is_standing = send("ann", "CALL bo").has("KNOCKED")
+    expect ann == if is_standing { ["OK", "KNOCKED"] } else { ["OK"] }
+  })
+}
+
+test "on a full disk, a knock that stands can be repeated and answered, but a new one isn't saved" {
+  with_server(() => {
+    start_call("words")
+    _ = send("ann", "HOLD")
+    _ = send("bo", "KNOCK")
+    fill_disk()
+    expect send("bo", "KNOCK") == ["OK"]
+    expect send("ann", "LISTEN") == ["KNOCKED", "OK"]
+    expect send("bo", "KNOCK") == ["BYE down"]
   })
 }
 
@@ -1046,6 +1145,7 @@ table Move | line: Str {
   hold     | "HOLD"
   release  | "RELEASE"
   listen   | "LISTEN"
+  knock    | "KNOCK"
   reply    | "TYPE hi\nSEND"
 }
 

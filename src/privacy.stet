@@ -2,7 +2,7 @@
 // code. Each function looks at a call through a feed, runs someone else's command, and looks again.
 import ./calls { Seat }
 import ./commands { Command }
-import ./feed { Feed }
+import ./feed { Feed, View }
 import ./state { State }
 
 // Nothing that's done outside a call shows in it, even if one of its two people does it. So a third
@@ -21,7 +21,8 @@ pub fn other_calls_do_not_show(
   proof_only(if command.seat()?.key != reader.seat.key { before == after })
 }
 
-// Nobody is talked over: while a reader has the turn, nothing that the other person does shows.
+// Nobody is talked over: while a reader has the turn, nothing that the other person does shows,
+// except for a knock when none stands.
 pub fn holder_is_not_interrupted(
   edit state: State,
   reader: Feed,
@@ -39,5 +40,10 @@ pub fn holder_is_not_interrupted(
   before = reader.view(state, is_partner_here)
   _ = commands.run(edit state, command) catch _ {}
   after = reader.view(state, is_partner_here)
-  proof_only(if command.seat() != reader.seat { before == after })
+  proof_only(
+    if command.seat() != reader.seat {
+      after == View { ..before, knock: after.knock }
+        and (after.knock == before.knock or (command is :knock(_) and before.knock is none))
+    }
+  )
 }

@@ -20,6 +20,7 @@ pub type Request =
   | hold
   | release
   | listen
+  | knock
   | confirm(number: Size)
 
 // Returns the token of a line such as `HELLO token`.
@@ -52,6 +53,7 @@ pub fn parse(line: [u8]) -> Request {
     "HOLD" => alone(:hold, argument)
     "RELEASE" => alone(:release, argument)
     "LISTEN" => alone(:listen, argument)
+    "KNOCK" => alone(:knock, argument)
     "GOT" => :confirm(parse_number(argument))
     else => fail Refusal.unknown
   }

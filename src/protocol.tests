@@ -8,6 +8,7 @@ test "a command with the wrong argument is refused" {
     "HOLD on",
     "RELEASE me",
     "LISTEN now",
+    "KNOCK knock",
     "LIST all",
     "BACK two",
     "PACE",

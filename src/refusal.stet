@@ -7,5 +7,6 @@ pub type Refusal =
   | too_long        // The draft or the abbreviation would be over its limit.
   | empty           // There's nothing to send.
   | not_yours       // LISTEN is for whoever has the turn.
+  | not_waiting     // KNOCK is for when the other person has the turn.
   | not_delivered   // GOT named a message that this connection hasn't been given.
   | full            // There are too many abbreviations, or unconfirmed messages.

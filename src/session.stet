@@ -76,6 +76,7 @@ pub fn Session.accept(
     :hold => :save(:hold(@open_feed().seat))
     :release => :save(:release(@open_feed().seat))
     :listen => :save(:listen(@open_feed().seat))
+    :knock => :save(:knock(@open_feed().seat))
     :confirm(number) => {
       if number > @open_feed().delivered { fail Refusal.not_delivered }
       :save(:confirm(@open_feed().seat, number))

@@ -25,6 +25,8 @@ type Conversation {
   held: List<Said> = [],
   holder: Int? = none,
   next: Int? = none,
+  knock: Int? = none,  // which of the call's knocks is standing
+  knock_count: Int = 0,
 }
 
 type Model {
@@ -71,6 +73,7 @@ fn Conversation.release(edit self, who: Int) {
   if @holder == who {
     @transcript += replace(edit @held, [])
     @holder = @next
+    @knock = none
   }
 
   @next = none
@@ -80,6 +83,18 @@ fn Conversation.release(edit self, who: Int) {
 fn Conversation.listen(edit self, who: Int) -> Text {
   if @holder != who { return "ERR not_yours" }
   @transcript += replace(edit @held, [])
+  @knock = none
+  "OK"
+}
+
+// Returns the reply.
+fn Conversation.knock_once(edit self, who: Int) -> Text {
+  if @holder is none or @holder == who { return "ERR not_waiting" }
+  if @knock is none {
+    @knock_count += 1
+    @knock = @knock_count
+  }
+
   "OK"
 }
 
@@ -100,13 +115,14 @@ fn Conversation.turn(self, who: Int) -> Str {
   if @holder == who { "yours" } else if @next == who { "next" } else { "wait" }
 }
 
-// Returns those who are writing to `who`, or have written something that they haven't confirmed.
+// Returns those who are writing to `who` or knocking, or have written something that's unconfirmed.
 fn Model.callers_of(self, who: Int) -> List<Int> {
   List.filled_by(names.size, other => Int(other)).filter(other => {
     call = @call(who, other)
     unconfirmed = call.transcript[call.confirmed_counts[who]..] + call.held
     is_writing = call.holder == other or not call.drafts[other].is_empty()
-    other != who and (is_writing or unconfirmed.any(said => said.author == other))
+    is_knocking = call.holder == who and call.knock is not none
+    other != who and (is_writing or is_knocking or unconfirmed.any(said => said.author == other))
   })
 }
 
@@ -126,6 +142,7 @@ type Client {
   turn: Text = "",
   partner_status: Text = "",
   rung_by: List<Int> = [],
+  heard_knock: Int? = none,
   last_piece: (MonotonicTime, Int)? = none,
 }
 
@@ -191,6 +208,7 @@ fn Client.read(edit self, state: State, model: Model, now: MonotonicTime) -> Boo
   call = model.call(@who, @partner)
   var rings = List<Text>()
   for i, line in lines {
+    if line == "KNOCKED" { continue }
     (verb, after_verb) = line.cut(' ')
     rest = after_verb else panic("a line has no argument")
     match verb {
@@ -219,6 +237,7 @@ fn Client.read(edit self, state: State, model: Model, now: MonotonicTime) -> Boo
   is_typing = call.holder != @who and not call.drafts[@partner].is_empty()
   expect @partner_status == if is_typing { "typing" } else { "here" }
   @check_rings(rings, model)
+  @check_knocks(lines.count(line => line == "KNOCKED"), call)
 
   // Nothing waits longer than the pace calls for. One read goes only to the end of a message.
   if @is_ready(now) and not lines.any(line => line.starts_with("END") or line.starts_with("SAID")) {
@@ -239,6 +258,13 @@ fn Client.check_rings(edit self, rings: [Text], model: Model) {
   new_callers = callers.filter(other => not @rung_by.has(other))
   expect rings.sorted() == new_callers.map(other => names[other]).sorted()
   @rung_by = callers
+}
+
+// The holder hears each knock once, and again after CALL.
+fn Client.check_knocks(edit self, count: Int, call: Conversation) {
+  is_new = call.holder == @who and call.knock is not none and call.knock != @heard_knock
+  expect count == if is_new { 1 } else { 0 }
+  if is_new { @heard_knock = call.knock }
 }
 
 fn Client.request(edit self, edit state: State, line: Str) -> Text {
@@ -263,6 +289,7 @@ fn Client.open_call(edit self, edit state: State, model: Model, partner: Int) {
   @last_number = 0
   @incoming = ""
   @last_piece = none
+  @heard_knock = none
 
   reply = @request(edit state, "CALL {names[partner]}")
   lines = reply.lines()
@@ -311,7 +338,7 @@ fn act(edit client: Client, edit state: State, edit model: Model, edit rng: rand
   has_autohold = model.has_autohold[who]
   edit call = model.call(who, client.partner)
   var expected = "OK"
-  line: Text = match rng.below(34) {
+  line: Text = match rng.below(36) {
     0 | 1 | 2 => {
       count = rng.below(3) + 1
       for _ in 0..count { call.erase_key(who) }
@@ -369,6 +396,10 @@ fn act(edit client: Client, edit state: State, edit model: Model, edit rng: rand
     18 => {
       expected = call.listen(who)
       "LISTEN"
+    }
+    19 | 20 => {
+      expected = call.knock_once(who)
+      "KNOCK"
     }
     else => {
       if has_autohold and call.drafts[who].is_empty() { call.hold(who) }

@@ -134,7 +134,7 @@ pub fn State.turn(self, seat: Seat) -> Turn { @call(seat.key).turn(seat.side) }
 
 pub spec fn State.confirmed(self, seat: Seat) -> Size { @call(seat.key).party(seat.side).confirmed }
 
-// Returns the people who have written to `name`, or are writing.
+// Returns the people who have written to `name`, or are writing or knocking.
 pub fn State.callers_of(self, name: Str) -> List<Text> {
   keys = @calls.all_with_key(it => it.ringing, name).keys()
   keys.map(key => if key.0 == name { key.1 } else { key.0 })
@@ -165,8 +165,15 @@ pub fn State.listen(edit self, seat: Seat) {
   if @turn(seat) is not :yours { fail Refusal.not_yours }
 
   // As in `release`, nothing is written if nothing would change.
-  if not @call(seat.key).has_held_replies() { return }
+  was = @call(seat.key)
+  if not was.has_held_replies() and was.knock_for(seat.side) is none { return }
   @change_call(seat.key, call => call.listen(seat.side))
+}
+
+pub fn State.knock(edit self, seat: Seat) {
+  if @turn(seat) is :open | :yours { fail Refusal.not_waiting }
+  if @call(seat.key).knock_for(seat.side.other()) is not none { return }
+  @change_call(seat.key, call => call.knock(seat.side))
 }
 
 // ## Messages
