@@ -24,7 +24,8 @@ pub data View {
   turn: Turn,
   partner: Partner,
   next: Next,
-  knock: Size?,  // the number of the knock that stands against the reader's turn
+  knock: Size?,       // the number of the knock that stands against the reader's turn
+  is_fix_held: Bool,  // Only the reader's turn is keeping a correction from them.
 }
 
 data LastPiece { sent_at: MonotonicTime, characters: Size }
@@ -36,6 +37,7 @@ pub type Feed {
   last_piece: LastPiece? = none,
   told: List<Text> = [],  // the notices that stand
   told_knock: Size? = none,
+  has_told_changed: Bool = false,  // in this turn
 }
 
 // What was written to an earlier connection may never have arrived, so a feed starts after the last
@@ -72,6 +74,8 @@ pub fn Feed.view(self, state: State, is_partner_here: Bool) -> View {
   claim @comes_next(state, result.next)
   claim result.draft == state.draft(@seat).text and result.turn == state.turn(@seat)
   claim result.knock == state.call(@seat.key).knock_for(@seat.side)
+  claim result.is_fix_held
+    == (result.next is :held and pieces.needs_correction(@shown, state.first_held_text(@seat)))
   claim (result.partner is :away) == not is_partner_here
   claim result.turn is not :yours or result.partner is not :typing
 
@@ -85,6 +89,7 @@ pub fn Feed.view(self, state: State, is_partner_here: Bool) -> View {
     none => :their_draft(their_draft)
   }
 
+  is_fix_held = next is :held and pieces.needs_correction(@shown, state.first_held_text(@seat))
   is_typing = turn is not :yours and not their_draft.is_empty()
   partner: Partner = if not is_partner_here { :away } else if is_typing { :typing } else { :here }
   View {
@@ -93,6 +98,7 @@ pub fn Feed.view(self, state: State, is_partner_here: Bool) -> View {
     partner,
     next,
     knock: call.knock_for(@seat.side),
+    is_fix_held,
   }
 }
 
@@ -152,6 +158,10 @@ fn Feed.alerts(edit self, view: View) -> Text {
   var output = ""
   if view.knock is not none and view.knock != @told_knock { output.add("KNOCKED\n") }
   @told_knock = view.knock
+
+  // A view is taken after each request, so one always comes between two of the reader's turns.
+  if view.is_fix_held and not @has_told_changed { output.add("CHANGED\n") }
+  @has_told_changed = view.turn is :yours and (@has_told_changed or view.is_fix_held)
   output
 }
 

@@ -812,6 +812,79 @@ test "on a full disk, a knock that stands can be repeated and answered, but a ne
   })
 }
 
+// ## Answering old words
+
+test "the holder is warned once that text they have has changed, and LISTEN brings the correction" {
+  with_server(() => {
+    start_call("words")
+    _ = send("bo", "TYPE Take 10 pills. ")
+    expect heard("ann") == ["TEXT Take ", "TEXT 10 ", "TEXT pills. "]
+    _ = send("ann", "HOLD")
+    _ = send("bo", "TYPE Now \nBACKWORD")
+    expect receive("ann") == []
+    _ = send("bo", "CLEAR")
+    expect receive("ann") == ["CHANGED"]
+    expect send("ann", "LISTEN") == ["OK"]
+    _ = send("bo", "TYPE Take 1 pill.\nSEND")
+    expect receive("ann") == []
+    expect send("ann", "LISTEN") == ["OK", "FIX 10 pills. \t1 ", "TEXT pill.", "END 2"]
+    expect send("ann", "CALL bo").has("TURN yours")
+  })
+}
+
+test "sending text that the holder has, and then changing the next message, is no cause for a warning" {
+  with_server(() => {
+    start_call("words")
+    _ = send("bo", "TYPE Take 10 ")
+    _ = send("ann", "HOLD")
+    _ = send("bo", "TYPE pills.\nSEND\nTYPE Or \nCLEAR\nTYPE Now\nSEND")
+    expect receive("ann") == []
+  })
+}
+
+test "a key that alters what the holder has causes a warning, however they took the turn" {
+  with_server(() => {
+    start_call("words")
+    _ = send("ann", "MODE keys\nAUTOHOLD on")
+    _ = send("bo", "DEFINE u you\nTYPE u")
+    expect send("ann", each("HOLD", "TYPE a")).has("TURN yours")
+    _ = send("bo", each("TYPE \u{301}", "TYPE  ", "SEND", "BACK"))
+    expect receive("ann") == ["CHANGED"]
+    expect spoken(send("ann", "RELEASE"))[0].starts_with("FIX u\t")
+  })
+}
+
+test "a warning doesn't wait for the pace, and comes once in each turn that holds the correction" {
+  with_server(() => {
+    start_call("words")
+    _ = send("ann", "PACE 1")
+    _ = send("bo", "TYPE Ten \nCLEAR")
+    expect heard("ann") == ["TEXT Ten "]
+    expect send("ann", "HOLD") == ["OK", "TURN yours", "CHANGED"]
+    _ = send("bo", "TYPE Ten \nCLEAR")
+    expect send("ann", "RELEASE\nHOLD") == ["OK", "TURN open", "OK", "TURN yours", "CHANGED"]
+    wait(1h)
+    expect send("ann", "RELEASE") == ["OK", "TURN open", "FIX Ten \t"]
+  })
+}
+
+test "there's no warning for a correction that only the pace delays, or for text that CALL discards" {
+  with_server(() => {
+    start_call("words")
+    _ = send("ann", "PACE 60")
+    _ = send("bo", "TYPE Ten \nCLEAR\nTYPE One\nSEND\nTYPE Now ")
+    _ = receive("ann")
+    expect send("ann", "HOLD") == ["OK", "TURN yours", "PARTNER here"]
+    wait(1m)
+    expect send("ann", "RELEASE")
+      == ["FIX Ten \tOne", "END 1", "OK", "TURN open", "PARTNER typing", "TEXT Now "]
+
+    _ = send("ann", "GOT 1\nHOLD\nCALL bo")
+    _ = send("bo", "CLEAR")
+    expect receive("ann") == []
+  })
+}
+
 // ## Pace
 
 test "each piece is followed by the time that it takes to read" {

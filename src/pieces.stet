@@ -42,10 +42,18 @@ pub fn next(shown: Str, text: Str, is_final: Bool, mode: Mode) -> Piece? {
       and not (text.starts_with(shown) and units.is_between_characters(text, shown.size))
   }
 
+  // There's a correction just when `needs_correction` says so, in any mode.
+  claim (result is some(piece) and piece.removed != "") == needs_correction(shown, text)
+
   kept = size_to_keep(shown, text, mode)
   end = units.next_end(text, kept, mode) else if is_final { text.size } else { kept }
   if kept == shown.size and end == kept { return none }
   Piece { removed: shown[kept..], added: text[kept..end] }
+}
+
+// Whether a reader who has `shown` would have to take some of it back to get `text`.
+pub fn needs_correction(shown: Str, text: Str) -> Bool {
+  not (text.starts_with(shown) and units.is_between_characters(text, shown.size))
 }
 
 // Returns how much of `shown` can stay. A correction replaces whole units.
@@ -58,7 +66,7 @@ fn size_to_keep(shown: Str, text: Str, mode: Mode) -> Size {
     result == 0 or units.ends_at(text, result, mode)
   }
 
-  if text.starts_with(shown) and units.is_between_characters(text, shown.size) { return shown.size }
+  if not needs_correction(shown, text) { return shown.size }
 
   var same: Size = 0
   while same < shown.size and same < text.size and shown[same] == text[same] { same += 1 }

@@ -22,7 +22,7 @@ pub fn other_calls_do_not_show(
 }
 
 // Nobody is talked over: while a reader has the turn, nothing that the other person does shows,
-// except for a knock when none stands.
+// except for a knock when none stands, and whether an edit or SEND has left a correction waiting.
 pub fn holder_is_not_interrupted(
   edit state: State,
   reader: Feed,
@@ -42,8 +42,9 @@ pub fn holder_is_not_interrupted(
   after = reader.view(state, is_partner_here)
   proof_only(
     if command.seat() != reader.seat {
-      after == View { ..before, knock: after.knock }
+      after == View { ..before, knock: after.knock, is_fix_held: after.is_fix_held }
         and (after.knock == before.knock or (command is :knock(_) and before.knock is none))
+        and (after.is_fix_held == before.is_fix_held or command is :edit_draft(_, _) | :send(_))
     }
   )
 }

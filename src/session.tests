@@ -143,6 +143,7 @@ type Client {
   partner_status: Text = "",
   rung_by: List<Int> = [],
   heard_knock: Int? = none,
+  was_warned: Bool = false,  // by CHANGED, in this turn
   last_piece: (MonotonicTime, Int)? = none,
 }
 
@@ -206,9 +207,10 @@ fn Client.read(edit self, state: State, model: Model, now: MonotonicTime) -> Boo
   output = @session.catch_up(@session.view(state, true), now)
   lines = output.lines()
   call = model.call(@who, @partner)
+  @check_warnings(lines.count(line => line == "CHANGED"), call)
   var rings = List<Text>()
   for i, line in lines {
-    if line == "KNOCKED" { continue }
+    if line is "KNOCKED" | "CHANGED" { continue }
     (verb, after_verb) = line.cut(' ')
     rest = after_verb else panic("a line has no argument")
     match verb {
@@ -267,6 +269,16 @@ fn Client.check_knocks(edit self, count: Int, call: Conversation) {
   if is_new { @heard_knock = call.knock }
 }
 
+// A holder who has all that's free is warned, once, if what they have of the rest is out of date.
+fn Client.check_warnings(edit self, count: Int, call: Conversation) {
+  is_waiting = call.holder == @who and @transcript == call.transcript
+  text = call.held.first()?.text else call.drafts[@partner].join("")
+  is_due = is_waiting and not text.starts_with(@incoming) and not @was_warned
+  expect count == if is_due { 1 } else { 0 }
+  if is_due { @was_warned = true }
+  if call.holder != @who { @was_warned = false }
+}
+
 fn Client.request(edit self, edit state: State, line: Str) -> Text {
   reply = {
     match @session.accept(state, protocol.parse(line), _ => true) {
@@ -290,6 +302,7 @@ fn Client.open_call(edit self, edit state: State, model: Model, partner: Int) {
   @incoming = ""
   @last_piece = none
   @heard_knock = none
+  @was_warned = false
 
   reply = @request(edit state, "CALL {names[partner]}")
   lines = reply.lines()

@@ -248,6 +248,15 @@ pub fn State.held_replies(self, seat: Seat) -> List<(Size, MessageText)> {
   replies
 }
 
+// Returns the first text that a holder's turn keeps from them: a reply, or else the other's draft.
+pub fn State.first_held_text(self, seat: Seat) -> MessageText {
+  call = @call(seat.key)
+  match @first_message_between(seat.key, call.last_deliverable(), call.last_number) {
+    some((_, reply)) => reply.text
+    none => call.party(seat.side.other()).draft
+  }
+}
+
 // Returns the call's first message after `number`, going no further than `last`.
 fn State.first_message_between(self, key: CallKey, number: Size, last: Size) -> (Size, Message)? {
   claim if result is some((found, message)) {
