@@ -69,6 +69,15 @@ pub fn run(edit state: State, command: Command) -> Text {
     }
   }
 
+  // Only the holder's own SEND, RELEASE or LISTEN can end their turn or let a reply through.
+  claim every seat: Seat {
+    spec is_asked_for = command.seat() == seat and command is :send(_) | :release(_) | :listen(_)
+    if (old state).turn(seat) is :yours and not is_asked_for {
+      state.turn(seat) is :yours
+        and state.call(seat.key).last_deliverable() == (old state).call(seat.key).last_deliverable()
+    }
+  }
+
   // A reply says nothing of anyone's text.
   claim if succeeds and command is not :send(_) { result == "OK" }
 
@@ -177,14 +186,27 @@ pub fn run(edit state: State, command: Command) -> Text {
     }
   }
 
-  // Nothing else starts a knock, and it ends just when the holder listens or their turn ends.
+  // Nothing else starts a knock.
+  claim if command is not :knock(_) and command.seat() is some(seat) {
+    spec holder = seat.side.other()
+    state.call(seat.key).knock_for(holder) == (old state).call(seat.key).knock_for(holder)
+  }
+
+  // A knock ends just when the holder listens or their turn ends.
   claim if command.seat() is some(seat) {
-    spec was = (old state).call(seat.key)
-    spec now = state.call(seat.key)
-    spec is_answered = command is :listen(_) or now.turn(seat.side) is not :yours
-    now.knock_for(seat.side) == (if is_answered { none } else { was.knock_for(seat.side) })
-      and (command is :knock(_)
-        or now.knock_for(seat.side.other()) == was.knock_for(seat.side.other()))
+    spec knock = state.call(seat.key).knock_for(seat.side)
+    if command is :listen(_) | :release(_) or (command is :send(_) and succeeds) {
+      knock is none
+    } else {
+      knock == (old state).call(seat.key).knock_for(seat.side)
+    }
+  }
+
+  // While the other side has the turn, only SEND takes a number.
+  claim if command is not :send(_)
+      and command.seat() is some(seat)
+      and (old state).turn(seat) is :wait | :next {
+    state.call(seat.key).last_number == (old state).call(seat.key).last_number
   }
 
   // A draft changes only when its writer edits it or sends it.

@@ -37,7 +37,7 @@ pub type Feed {
   last_piece: LastPiece? = none,
   told: List<Text> = [],  // the notices that stand
   told_knock: Size? = none,
-  has_told_changed: Bool = false,  // in this turn
+  pub readonly has_told_changed: Bool = false,  // in this turn
 }
 
 // What was written to an earlier connection may never have arrived, so a feed starts after the last
@@ -121,7 +121,8 @@ pub fn Feed.catch_up(edit self, view: View, preferences: Preferences, now: Monot
     :their_message(number, _) => {
       @delivered == old @delivered or (@delivered == number and result.ends_with("END {number}\n"))
     }
-    :their_draft(_) | :held => @delivered == old @delivered
+    :their_draft(_) => @delivered == old @delivered
+    :held => @delivered == old @delivered and @shown == old @shown
   }
 
   notices: List<Text> = [
@@ -155,6 +156,19 @@ pub fn Feed.catch_up(edit self, view: View, preferences: Preferences, now: Monot
 
 // Returns the notices that can interrupt a turn. Each comes once, and has no text.
 fn Feed.alerts(edit self, view: View) -> Text {
+  spec is_new_knock = view.knock is not none and view.knock != old @told_knock
+  spec is_first_warning = view.is_fix_held and not old @has_told_changed
+  claim result
+    == if is_new_knock {
+      if is_first_warning { "KNOCKED\nCHANGED\n" } else { "KNOCKED\n" }
+    } else {
+      if is_first_warning { "CHANGED\n" } else { "" }
+    }
+
+  // What's been told is remembered until the knock or the turn ends.
+  claim @told_knock == view.knock
+  claim @has_told_changed == (view.turn is :yours and (old @has_told_changed or is_first_warning))
+
   var output = ""
   if view.knock is not none and view.knock != @told_knock { output.add("KNOCKED\n") }
   @told_knock = view.knock

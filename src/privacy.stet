@@ -3,6 +3,7 @@
 import ./calls { Seat }
 import ./commands { Command }
 import ./feed { Feed, View }
+import ./preferences { Preferences }
 import ./state { State }
 
 // Nothing that's done outside a call shows in it, even if one of its two people does it. So a third
@@ -40,11 +41,57 @@ pub fn holder_is_not_interrupted(
   before = reader.view(state, is_partner_here)
   _ = commands.run(edit state, command) catch _ {}
   after = reader.view(state, is_partner_here)
+  spec is_other = command.seat() != reader.seat
+  spec was = (old state).call(key)
+  prove if is_other { state.call(key).last_deliverable() == was.last_deliverable() }
+  prove every number: Int {
+    if is_other and reader.delivered < number <= was.last_deliverable() {
+      state.message(key, number) == (old state).message(key, number)
+    }
+  }
+
+  prove if is_other {
+    state.message_after(key, reader.delivered) == (old state).message_after(key, reader.delivered)
+  }
+
+  prove if is_other { after.next == before.next }
+  prove if is_other and command is not :edit_draft(_, _) | :send(_) {
+    state.first_held_text(reader.seat) == (old state).first_held_text(reader.seat)
+  }
+
   proof_only(
-    if command.seat() != reader.seat {
+    if is_other {
       after == View { ..before, knock: after.knock, is_fix_held: after.is_fix_held }
         and (after.knock == before.knock or (command is :knock(_) and before.knock is none))
         and (after.is_fix_held == before.is_fix_held or command is :edit_draft(_, _) | :send(_))
     }
   )
+}
+
+// For those two changes to their view, a holder who is up to date is sent nothing but KNOCKED and
+// CHANGED, and neither of them a second time.
+pub fn holder_hears_each_alert_once(
+  edit reader: Feed,
+  before: View,
+  knock: Size?,
+  is_fix_held: Bool,
+  preferences: Preferences,
+  now: MonotonicTime,
+) -> Bool {
+  claim result
+
+  if before.turn is not :yours or before.next is not :held { return true }
+  _ = reader.catch_up(before, preferences, now)
+  was_warned = reader.has_told_changed
+  output = reader.catch_up(View { ..before, knock, is_fix_held }, preferences, now)
+
+  is_new_knock = knock is not none and knock != before.knock
+  is_first_warning = is_fix_held and not was_warned
+  expected = if is_new_knock {
+    if is_first_warning { "KNOCKED\nCHANGED\n" } else { "KNOCKED\n" }
+  } else {
+    if is_first_warning { "CHANGED\n" } else { "" }
+  }
+
+  output == expected and reader.has_told_changed == (was_warned or is_fix_held)
 }

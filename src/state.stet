@@ -250,6 +250,16 @@ pub fn State.held_replies(self, seat: Seat) -> List<(Size, MessageText)> {
 
 // Returns the first text that a holder's turn keeps from them: a reply, or else the other's draft.
 pub fn State.first_held_text(self, seat: Seat) -> MessageText {
+  spec saved = @call(seat.key)
+  claim if @has_no_messages(seat.key, saved.last_deliverable(), saved.last_number) {
+    result == saved.party(seat.side.other()).draft
+  } else {
+    any number in saved.last_deliverable() + 1..=saved.last_number {
+      @message(seat.key, number)?.text == result
+        and @has_no_messages(seat.key, saved.last_deliverable(), number - 1)
+    }
+  }
+
   call = @call(seat.key)
   match @first_message_between(seat.key, call.last_deliverable(), call.last_number) {
     some((_, reply)) => reply.text
