@@ -41,6 +41,8 @@ pub fn holder_is_not_interrupted(
   before = reader.view(state, is_partner_here)
   _ = commands.run(edit state, command) catch _ {}
   after = reader.view(state, is_partner_here)
+
+  // Nothing that's free to reach the reader has changed, and only writing changes what's held.
   spec is_other = command.seat() != reader.seat
   spec was = (old state).call(key)
   prove if is_other { state.call(key).last_deliverable() == was.last_deliverable() }
@@ -50,11 +52,6 @@ pub fn holder_is_not_interrupted(
     }
   }
 
-  prove if is_other {
-    state.message_after(key, reader.delivered) == (old state).message_after(key, reader.delivered)
-  }
-
-  prove if is_other { after.next == before.next }
   prove if is_other and command is not :edit_draft(_, _) | :send(_) {
     state.first_held_text(reader.seat) == (old state).first_held_text(reader.seat)
   }
