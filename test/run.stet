@@ -104,6 +104,39 @@ fn largest_message(index: Int) -> Text {
   }
 }
 
+// The first key takes the turn, and the holder then listens to a call that's full of held replies.
+fn a_holder_listens_to(replies: [Text], port: net.Port) {
+  var holder = Client(port, 2, "keys"), replier = Client(port, 3, "words")
+  holder.expect_messages(["Hello. This is 3. Call my doctor"])
+  replier.expect_messages(["Hello. This is 2. Call my doctor"])
+  holder.request("GOT 2")
+  replier.request("GOT 2")
+  holder.received.clear()
+
+  flags = largest_message(0)
+  replier.request("TYPE {flags}")
+  while holder.incoming != flags { _ = holder.read() }
+  holder.request("AUTOHOLD on")
+  holder.request("VERBATIM {largest_message(3)}")
+  replier.request("CLEAR")
+  while holder.read() != "CHANGED" {}
+
+  for reply in replies {
+    replier.request("TYPE {reply}")
+    replier.request("SEND", "OK held")
+    replier.request("KNOCK")
+  }
+
+  if holder.read() != "KNOCKED" { panic("the knock wasn't heard") }
+  holder.connection.send("MODE sentences\n")
+  if holder.read() != "OK" { panic("something more interrupted the turn") }
+  holder.request("LISTEN")
+  holder.expect_messages(replies)
+
+  // Only the holder can send in a full call.
+  holder.request("SEND")
+}
+
 fn expect_private(path: Path) {
   details = file_details.metadata(path, follow: false) else panic("a saved file is missing")
   if (details.mode & 0o077) != 0 { panic("other users can reach what's saved") }
@@ -173,6 +206,7 @@ fn main() {
     reader.expect_messages(replies)
   }
 
+  a_holder_listens_to(replies, port)
   if exec.stop(restarted, :term, 10s) is not :exited(0) { panic("the relay didn't stop cleanly") }
   a_full_relay_keeps_those_it_has(port)
 }
