@@ -8,8 +8,8 @@ None.
 2. My backspace removes a whole character, and never touches the other person's words.
 3. If text that I was given changes, I'm told exactly what was taken back and what replaces it.
 4. While I hold the turn, nothing new that the other person writes reaches me unless I give `LISTEN`,
-   they're told to wait, and only I can end my turn. All that they can cause is `KNOCKED` and
-   `CHANGED`, which have no text.
+   they're told to wait, and only I can end my turn. Apart from `PARTNER away` and `here`, all that
+   they can cause is `KNOCKED` and `CHANGED`, which have no text.
 5. I'm never timed out while I compose, however long I take.
 6. A reply that the relay accepted is never lost, even if it's held, a link drops or the relay
    crashes.

@@ -885,6 +885,28 @@ test "there's no warning for a correction that only the pace delays, or for text
   })
 }
 
+test "the whole exchange goes as README.md shows it" {
+  with_server(() => {
+    start_call("words")
+    _ = send("ann", "AUTOHOLD on")
+    _ = send("bo", "TYPE Take 10 pills. ")
+    expect heard("ann") == ["TEXT Take ", "TEXT 10 ", "TEXT pills. "]
+    expect send("ann", "TYPE So ") == ["OK", "DRAFT So ", "TURN yours", "PARTNER here"]
+    expect receive("bo") == ["TURN wait", "PARTNER typing", "TEXT So "]
+    _ = send("bo", "CLEAR")
+    expect receive("ann") == ["CHANGED"]
+    _ = send("bo", "TYPE Take 1 pill.\nSEND\nKNOCK")
+    expect receive("ann") == ["KNOCKED"]
+    expect send("ann", "LISTEN") == ["OK", "FIX 10 pills. \t1 ", "TEXT pill.", "END 2"]
+    expect receive("bo") == ["SAID 2 Take 1 pill."]
+    _ = send("ann", "TYPE just one")
+    expect receive("bo") == ["TEXT just "]
+    expect send("ann", "SEND") == ["OK", "DRAFT ", "TURN open", "SAID 3 So just one"]
+    expect receive("bo") == ["TURN open", "PARTNER here", "TEXT one", "END 3"]
+    for name in ["ann", "bo"] { expect send(name, "GOT 3") == ["OK"] }
+  })
+}
+
 // ## Pace
 
 test "each piece is followed by the time that it takes to read" {
