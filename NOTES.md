@@ -1,19 +1,22 @@
 # Notes
 
 ## Open questions
-None.
+- Should `PEEK` show the other person's draft to someone who holds the turn? Its ticket doesn't mention
+  the holder, and rules 4 and 11 keep that draft from them, so for now their `SOFAR` is empty. With
+  `AUTOHOLD on`, that's from their first key. Showing it would need an exception to both rules.
 
 ## Rules that must always hold
 1. Once everything is delivered, we both have the same text in the same order, whatever our modes.
 2. My backspace removes a whole character, and never touches the other person's words.
-3. If text that I was given changes, I'm told exactly what was taken back and what replaces it.
+3. If text that I was given changes, I'm told exactly what was taken back and what replaces it. Text
+   that I've only peeked at doesn't count as given.
 4. While I hold the turn, nothing new that the other person writes reaches me unless I give `LISTEN`,
    they're told to wait, and only I can end my turn. Apart from `PARTNER away` and `here`, all that
    they can cause is `KNOCKED` and `CHANGED`, which have no text.
 5. I'm never timed out while I compose, however long I take.
 6. A reply that the relay accepted is never lost, even if it's held, a link drops or the relay
    crashes.
-7. Text comes in the units that I chose, and no faster than my pace.
+7. Text comes in the units that I chose, and no faster than my pace, except in the answer to my `PEEK`.
 8. Nobody outside my call gets or changes its text, and nobody else changes my settings or my
    abbreviations.
 9. Text that I gave verbatim, or that came from an expansion, changes only when I erase it.
@@ -24,6 +27,8 @@ None.
     turn or my draft.
 13. However much the other person knocks, I get one `KNOCKED` at most until I next give `LISTEN` or
     `CALL`, or take a new turn.
+14. A peek changes nothing: apart from its answer, we both get the same lines as if I hadn't given it.
+15. A peek never shows me text from any call but the one that I have open.
 
 ## Other rules
 - A call has two people, and anyone with a token may call anyone else in `TOKENS`.
@@ -61,6 +66,8 @@ None.
   corrections, `PARTNER typing` and `RING` all wait until the turn ends. `RING` waits only while the
   holder has that call open. `LISTEN` lets through only the replies that were sent, with their
   corrections.
+- A holder's `SOFAR` is empty even if the other's draft is older than the turn, and even after
+  `LISTEN`. No `CHANGED` comes for text that they only peeked at before their turn.
 - The other side's `SAID` for a held reply also waits, so that both get the same order.
 - With `AUTOHOLD on`, a draft that has been erased to nothing is empty again, so the next key asks for
   the turn. A draft of only spaces isn't empty.
