@@ -102,6 +102,12 @@ pub fn Feed.view(self, state: State, is_partner_here: Bool) -> View {
   }
 }
 
+// Returns the other person's whole draft, unless the reader's turn is keeping it from them.
+pub fn Feed.peek(self, state: State) -> Text {
+  call = state.call(@seat.key)
+  if call.turn(@seat.side) is :yours { "" } else { call.party(@seat.side.other()).draft }
+}
+
 // Returns the lines that are due, as far as the end of one message. Only the other person's text is
 // paced, so a slow reader still hears at once that they should wait.
 pub fn Feed.catch_up(edit self, view: View, preferences: Preferences, now: MonotonicTime) -> Text {

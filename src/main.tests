@@ -987,6 +987,128 @@ test "text keeps coming to a caller who is partway through a line" {
   })
 }
 
+// ## Peeking
+
+test "PEEK needs a call and no argument, and doesn't show the caller's own draft" {
+  with_server(() => {
+    start_call("sentences")
+    expect send("bo", "PEEK\nPEEK 1") == ["SOFAR ", "OK", "ERR bad_argument"]
+    expect send("bo", "TYPE Hi\npeek") == ["OK", "DRAFT Hi", "SOFAR ", "OK"]
+    _ = sign_in("cy", "cy")
+    expect send("cy", "PEEK") == ["ERR no_call"]
+  })
+}
+
+test "a peek shows an unfinished sentence, which still comes later, and its writer isn't told" {
+  with_server(() => {
+    start_call("sentences")
+    _ = send("ann", "AUTOHOLD on\nTYPE Help me!")
+    expect receive("bo") == ["TURN wait", "PARTNER typing"]
+    for _ in 0..2 { expect send("bo", "PEEK") == ["SOFAR Help me!", "OK"] }
+    expect receive("ann") == []
+    _ = send("ann", "SEND")
+    expect heard("bo") == ["TEXT Help me!", "END 1"]
+    expect send("bo", "PEEK") == ["SOFAR ", "OK"]
+  })
+}
+
+test "a peek shows the draft from its start, and there's no FIX for what was only peeked at" {
+  with_server(() => {
+    start_call("sentences")
+    _ = send("ann", "TYPE Hello. My red")
+    expect heard("bo") == ["TEXT Hello. "]
+    expect send("bo", "PEEK") == ["SOFAR Hello. My red", "OK"]
+    _ = send("ann", "BACKWORD\nTYPE blue coat. ")
+    expect receive("bo") == ["TEXT My blue coat. "]
+  })
+}
+
+test "a peek shows a short form as it was typed, until its word ends" {
+  with_server(() => {
+    start_call("sentences")
+    _ = send("ann", "DEFINE pls please\nTYPE Tea pls")
+    expect send("bo", "PEEK") == ["PARTNER typing", "SOFAR Tea pls", "OK"]
+    _ = send("ann", "TYPE  ")
+    expect send("bo", "PEEK") == ["SOFAR Tea please ", "OK"]
+  })
+}
+
+test "a peek comes at once, uses none of the pace, and leaves out a message that's on its way" {
+  with_server(() => {
+    start_call("sentences")
+    _ = send("bo", "PACE 60")
+    typed_at = checkpoint().at
+    _ = send("ann", "TYPE One. Two.\nSEND\nTYPE Thr")
+    expect heard("bo") == ["TEXT One. "]
+    wait(1s)
+    expect send("bo", "PEEK") == ["SOFAR Thr", "OK"]
+
+    rest = scenarios.write_bytes_until("bo", "", 10s, reply => not reply.bytes().is_empty())
+    expect rest.bytes() == "TEXT Two.\nEND 1\n" and 5_000 <= checkpoint().at - typed_at <= 5_200
+  })
+}
+
+test "a peek shows only the open call's draft, even if its writer hasn't come back after a crash" {
+  with_server(() => {
+    start_call("sentences")
+    _ = send("ann", "TYPE For Bo\nCALL cy\nTYPE For Cy")
+    crash()
+    for name in ["bo", "cy"] { _ = join(name, "ann") }
+    expect send("bo", "PEEK") == ["SOFAR For Bo", "OK"]
+    expect send("cy", "PEEK") == ["SOFAR For Cy", "OK"]
+    _ = send("cy", "CALL bo")
+    expect send("cy", "PEEK") == ["SOFAR ", "OK"]
+  })
+}
+
+test "a peek shows the longest draft in one line, on a full disk" {
+  with_server(() => {
+    start_call("sentences")
+    draft = "é".repeat(2_048)
+    _ = send("ann", "TYPE {draft}")
+    fill_disk()
+    expect send("bo", "PEEK") == ["PARTNER typing", "SOFAR {draft}", "OK"]
+  })
+}
+
+test "a peek shows the holder nothing until their turn ends, however they took it" {
+  with_server(() => {
+    start_call("sentences")
+    _ = send("ann", "TYPE Help")
+    expect send("bo", each("HOLD", "AUTOHOLD on\nTYPE I")).has("TURN yours")
+    expect send("bo", "PEEK") == ["SOFAR ", "OK"]
+    _ = send("ann", "TYPE  me!\nSEND\nTYPE Now")
+    expect send("bo", "PEEK") == ["SOFAR ", "OK"]
+    expect send("bo", "LISTEN\nPEEK") == ["OK", "TEXT Help me!", "END 2", "SOFAR ", "OK"]
+
+    crash()
+    _ = join("bo", "ann")
+    expect send("bo", "PEEK") == ["SOFAR ", "OK"]
+    expect send("bo", "RELEASE\nPEEK") == ["OK", "TURN open", "SOFAR Now", "OK"]
+  })
+}
+
+test "a holder isn't warned of a change to text that they only peeked at" {
+  with_server(() => {
+    start_call("sentences")
+    _ = send("ann", "TYPE Take 10")
+    expect send("bo", "PEEK\nHOLD").has("SOFAR Take 10")
+    _ = send("ann", "BACK")
+    expect receive("bo") == []
+  })
+}
+
+test "a peek that races with SEND shows the whole draft or nothing, and the message comes once" {
+  with_server(() => {
+    start_call("sentences")
+    _ = send("ann", "TYPE Help me!")
+    (_, bo) =
+      simulate(only: [], () => tasks.all(() => send("ann", "SEND"), () => send("bo", "PEEK")))
+    expect bo.filter(line => line.starts_with("SOFAR")) is ["SOFAR Help me!" | "SOFAR "]
+    expect spoken(bo) + heard("bo") == ["TEXT Help me!", "END 1"]
+  })
+}
+
 // ## Abbreviations
 
 test "a reader of words gets only the expansion, and a reader of keys a correction" {

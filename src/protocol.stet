@@ -21,6 +21,7 @@ pub type Request =
   | release
   | listen
   | knock
+  | peek
   | confirm(number: Size)
 
 // Returns the token of a line such as `HELLO token`.
@@ -54,6 +55,7 @@ pub fn parse(line: [u8]) -> Request {
     "RELEASE" => alone(:release, argument)
     "LISTEN" => alone(:listen, argument)
     "KNOCK" => alone(:knock, argument)
+    "PEEK" => alone(:peek, argument)
     "GOT" => :confirm(parse_number(argument))
     else => fail Refusal.unknown
   }

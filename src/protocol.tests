@@ -9,6 +9,7 @@ test "a command with the wrong argument is refused" {
     "RELEASE me",
     "LISTEN now",
     "KNOCK knock",
+    "PEEK 1",
     "LIST all",
     "BACK two",
     "PACE",

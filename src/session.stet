@@ -77,6 +77,7 @@ pub fn Session.accept(
     :release => :save(:release(@open_feed().seat))
     :listen => :save(:listen(@open_feed().seat))
     :knock => :save(:knock(@open_feed().seat))
+    :peek => :reply("SOFAR {@open_feed().peek(state)}\nOK")
     :confirm(number) => {
       if number > @open_feed().delivered { fail Refusal.not_delivered }
       :save(:confirm(@open_feed().seat, number))
