@@ -179,7 +179,7 @@ fn Feed.alerts(edit self, view: View) -> Text {
   if view.knock is not none and view.knock != @told_knock { output.add("KNOCKED\n") }
   @told_knock = view.knock
 
-  // A view is taken after each request, so one always comes between two of the reader's turns.
+  // A view is taken after each change, so one always comes between two of the reader's turns.
   if view.is_fix_held and not @has_told_changed { output.add("CHANGED\n") }
   @has_told_changed = view.turn is :yours and (@has_told_changed or view.is_fix_held)
   output

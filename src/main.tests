@@ -1109,6 +1109,69 @@ test "a peek that races with SEND shows the whole draft or nothing, and the mess
   })
 }
 
+// Plays a call in which each caller gives several commands without waiting for the replies. Returns
+// all that the two of them get after each burst. `extra` goes before every command.
+fn play_bursts(bo_pace: Int, extra: Str) -> List<Text> {
+  bursts = [
+    ("bo", "PACE {bo_pace}"),
+    ("ann", "TYPE One. Two.\nSEND\nTYPE Take 10. Th"),
+    ("bo", "AUTOHOLD on\nTYPE So "),
+    ("ann", "CLEAR\nTYPE Take 1.\nSEND\nTYPE Now.\nSEND\nKNOCK\nHOLD\nTYPE Or"),
+    ("bo", "LISTEN\nGOT 4\nSEND"),
+    ("ann", "CALL bo\nGOT 3\nCALL cy\nCALL bo\nRELEASE"),
+  ]
+
+  var received = List<Text>()
+  with_server(() => {
+    start_call("sentences")
+    for (name, burst) in bursts {
+      replies = exchange(name, burst.lines().map(line => "{extra}{line}\n").join(""))
+      received.push(replies.join("\n"))
+      received.push(receive(if name == "ann" { "bo" } else { "ann" }).join("\n"))
+      wait(2s)
+    }
+  })
+
+  received
+}
+
+fn without_peeks(output: Str) -> Text {
+  var lines = output.lines()
+  while lines.find_where(line => line.starts_with("SOFAR ")) is some(at) {
+    expect lines[at + 1] == "OK"
+    lines.remove_range(at, at + 2)
+  }
+
+  lines.join("\n")
+}
+
+test "apart from its answer, both get the same lines with a peek before every command as with none" {
+  pace = each(0, 60)
+  expect play_bursts(pace, "PEEK\n").map(output => without_peeks(output)) == play_bursts(pace, "")
+}
+
+test "a peek is answered even if the line behind it is unfinished or too long, and text keeps coming" {
+  with_server(() => {
+    start_call("sentences")
+    expect exchange("bo", "PEEK\nPE") == ["SOFAR ", "OK"]
+    _ = send("ann", "TYPE Hi. I")
+    expect heard("bo") == ["TEXT Hi. "]
+    expect send("bo", "EK\n{"PEEK".pad_end(8_193)}") == ["SOFAR Hi. I", "OK", "BYE too_long"]
+  })
+}
+
+test "a connection that's replaced while it's stuck on peeks doesn't act on the line behind them" {
+  with_server(() => {
+    start_call("sentences")
+    _ = send("ann", "TYPE {"a".repeat(4_096)}")
+    _ = write_bytes("bo", "PEEK\n".repeat(100) + "TYPE x\n", 0s)
+    wait(1s)
+    _ = sign_in("tablet", "bo")
+    expect receive("bo").last() == "BYE replaced"
+    expect send("tablet", "CALL ann") == ["OK", "DRAFT ", "TURN open", "PARTNER typing"]
+  })
+}
+
 // ## Abbreviations
 
 test "a reader of words gets only the expansion, and a reader of keys a correction" {

@@ -61,6 +61,9 @@ pub fn parse(line: [u8]) -> Request {
   }
 }
 
+// Whether the line's command is PEEK, even if it's refused.
+pub fn is_peek(line: [u8]) -> Bool { line.cut(' ').0.equals_no_case_ascii("PEEK") }
+
 fn alone(take request: Request, argument: Str) -> Request {
   if not argument.is_blank() { fail Refusal.bad_argument }
   request

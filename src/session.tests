@@ -351,7 +351,7 @@ fn act(edit client: Client, edit state: State, edit model: Model, edit rng: rand
   has_autohold = model.has_autohold[who]
   edit call = model.call(who, client.partner)
   var expected = "OK"
-  line: Text = match rng.below(36) {
+  line: Text = match rng.below(38) {
     0 | 1 | 2 => {
       count = rng.below(3) + 1
       for _ in 0..count { call.erase_key(who) }
@@ -413,6 +413,11 @@ fn act(edit client: Client, edit state: State, edit model: Model, edit rng: rand
     19 | 20 => {
       expected = call.knock_once(who)
       "KNOCK"
+    }
+    21 | 22 => {
+      draft = call.drafts[client.partner].join("")
+      expected = if call.holder == who { "SOFAR \nOK" } else { "SOFAR {draft}\nOK" }
+      "PEEK"
     }
     else => {
       if has_autohold and call.drafts[who].is_empty() { call.hold(who) }

@@ -93,16 +93,30 @@ fn converse(
       () => news.is_due() or Presence.standing(ticket.name, ticket.id) != standing,
     )
 
-    if cause is not :input { continue }
+    if cause is :input { answer_input(edit connection, edit session, ticket, tokens) }
+  }
+}
 
-    // A connection that was replaced during the wait mustn't act on its late input.
-    permit = Presence.begin_request(ticket.name, ticket.id) else continue
-    line = take_line(edit connection) else continue
+// Answers the requests that have arrived, as far as the first that isn't a peek. Each return lets
+// one more message of a backlog through, so returning for a peek would change what a GOT behind it
+// finds.
+fn answer_input(
+  edit connection: listener.Connection,
+  edit session: Session,
+  ticket: Ticket,
+  tokens: config.Tokens,
+) {
+  loop {
+    // A connection that was replaced during a wait mustn't act on its late input.
+    permit = Presence.begin_request(ticket.name, ticket.id) else return
+    line = take_line(edit connection) else return
     reply = respond(edit session, permit, line, tokens) catch Refusal(reason) {
       "ERR {reason.name}"
     }
 
     connection.send("{reply}\n")
+    if not protocol.is_peek(line) { return }
+    connection.mark_idle()
   }
 }
 
