@@ -137,6 +137,22 @@ fn a_holder_listens_to(replies: [Text], port: net.Port) {
   holder.request("SEND")
 }
 
+// The largest draft is peeked at many times over, with no wait for the answers.
+fn a_reader_keeps_peeking(port: net.Port) {
+  var writer = Client(port, 4, "words"), reader = Client(port, 5, "sentences")
+  draft = largest_message(0)
+  writer.request("TYPE {draft}")
+  reader.connection.send("PEEK\n".repeat(1_000))
+  for _ in 0..1_000 {
+    var line = reader.read()
+    while not line.starts_with("SOFAR") { line = reader.read() }
+    if line != "SOFAR {draft}" or reader.read() != "OK" { panic("a peek didn't show the draft") }
+  }
+
+  writer.request("SEND")
+  reader.expect_messages(["Hello. This is 4. Call my doctor", draft])
+}
+
 fn expect_private(path: Path) {
   details = file_details.metadata(path, follow: false) else panic("a saved file is missing")
   if (details.mode & 0o077) != 0 { panic("other users can reach what's saved") }
@@ -207,6 +223,7 @@ fn main() {
   }
 
   a_holder_listens_to(replies, port)
+  a_reader_keeps_peeking(port)
   if exec.stop(restarted, :term, 10s) is not :exited(0) { panic("the relay didn't stop cleanly") }
   a_full_relay_keeps_those_it_has(port)
 }
