@@ -104,6 +104,13 @@ pub fn Feed.view(self, state: State, is_partner_here: Bool) -> View {
 
 // Returns the other person's whole draft, unless the reader's turn is keeping it from them.
 pub fn Feed.peek(self, state: State) -> Text {
+  spec opposite = Seat { key: @seat.key, side: @seat.side.other() }
+  claim if state.turn(@seat) is :yours {
+    result == ""
+  } else {
+    result == state.draft(opposite).text
+  }
+
   call = state.call(@seat.key)
   if call.turn(@seat.side) is :yours { "" } else { call.party(@seat.side.other()).draft }
 }

@@ -22,6 +22,23 @@ pub fn other_calls_do_not_show(
   proof_only(if command.seat()?.key != reader.seat.key { before == after })
 }
 
+// A peek is no way around that, or around the turn: only what's done in the reader's own call can
+// change its answer, and while they have the turn, only what they do themselves.
+pub fn peeks_show_nothing_hidden(
+  edit state: State,
+  reader: Feed,
+  command: Command,
+) -> ProofOnly<Bool> fails nothing {
+  claim result
+
+  spec is_elsewhere = command.seat()?.key != reader.seat.key
+  spec is_held = state.turn(reader.seat) is :yours and command.seat() != reader.seat
+  before = reader.peek(state)
+  _ = commands.run(edit state, command) catch _ {}
+  after = reader.peek(state)
+  proof_only(if is_elsewhere or is_held { before == after })
+}
+
 // Nobody is talked over: while a reader has the turn, nothing that the other person does shows,
 // except for a knock when none stands, and whether an edit or SEND has left a correction waiting.
 pub fn holder_is_not_interrupted(

@@ -50,6 +50,16 @@ pub fn Session.accept(
 
   claim request is :call(_) or @feed == old @feed
 
+  // A peek only answers. It saves nothing, and leaves no trace in what the caller is told next.
+  claim if request is :peek { identical(self, old self) }
+  claim if request is :peek {
+    if @feed is some(open) {
+      succeeds and result == :reply("SOFAR {open.peek(state)}\nOK")
+    } else {
+      fails
+    }
+  }
+
   match request {
     :set_mode(mode) => :save(:set_mode(@name, mode))
     :set_pace(pace) => :save(:set_pace(@name, pace))
