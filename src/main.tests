@@ -1382,6 +1382,45 @@ test "a ring waits until the turn is over" {
   })
 }
 
+// Ann is in a call with Cy. Bo's stray key rings, and her own first key then takes the turn.
+fn take_turn_after_stray_ring() {
+  start_call("words")
+  _ = send("ann", "AUTOHOLD on\nCALL cy")
+  _ = send("bo", "TYPE x")
+  expect receive("ann") == ["RING bo"]
+  expect send("ann", "TYPE Hi") == ["OK", "DRAFT Hi", "TURN yours"]
+}
+
+test "someone who rang, stopped and wrote again during a turn rings when it ends" {
+  with_server(() => {
+    take_turn_after_stray_ring()
+    _ = send("bo", "BACK\nTYPE Help, I fell\nSEND")
+    expect receive("ann") == []
+    expect send("ann", "SEND") == ["OK", "DRAFT ", "TURN open", "SAID 1 Hi", "RING bo"]
+  })
+}
+
+test "the end of a turn repeats no ring that stood all along, or that has nothing waiting" {
+  with_server(() => {
+    take_turn_after_stray_ring()
+    _ = exchange("bo", each("", "BACK\n", "BACK\nTYPE y\nBACK\n"))
+    expect send("ann", "SEND") == ["OK", "DRAFT ", "TURN open", "SAID 1 Hi"]
+  })
+}
+
+test "someone whose ring was answered during a turn rings again when it ends, if they've written" {
+  with_server(() => {
+    start_call("words")
+    _ = send("ann", "HOLD\nCALL cy")
+    _ = send("bo", "KNOCK")
+    expect receive("ann") == ["RING bo"]
+    expect not send("ann", "HOLD\nCALL bo\nLISTEN\nCALL cy").has("RING bo")
+    _ = send("bo", "TYPE Help, I fell\nSEND\nKNOCK")
+    expect receive("ann") == []
+    expect send("ann", "RELEASE") == ["OK", "TURN open", "RING bo"]
+  })
+}
+
 test "a reply can be read after its writer's token is withdrawn" {
   with_server(() => {
     _ = join("cy", "ann")
