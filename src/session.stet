@@ -1,5 +1,5 @@
 // One signed-in connection: what its requests mean, and what it's told unasked. Nothing here waits.
-import ./calls { Seat }
+import ./calls { Seat, Turn }
 import ./commands { Command }
 import ./feed { Feed }
 import ./preferences { Preferences }
@@ -120,6 +120,13 @@ pub fn Session.view(self, state: State, is_partner_here: Bool) -> View {
 
 // Returns the lines that bring the caller up to date.
 pub fn Session.catch_up(edit self, view: View, now: MonotonicTime) -> Text {
+  // Nothing silences a caller's next ring: theirs counts as given only while they have something
+  // waiting, and never because it fell in a turn.
+  claim every caller in @announced { view.other_callers.has(caller) }
+  claim if old @feed is not none and view.call?.turn == Turn.yours {
+    every caller in @announced { (old @announced).has(caller) }
+  }
+
   var output = ""
   if edit @feed is some(open) {
     call = view.call else panic("the view is of this session")

@@ -141,7 +141,8 @@ type Client {
   draft: Text = "",
   turn: Text = "",
   partner_status: Text = "",
-  rung_by: List<Int> = [],
+  callers: List<Int> = [],    // outside the open call, at the last read
+  rings_due: List<Int> = [],  // those who would have rung, but for a turn
   heard_knock: Int? = none,
   was_warned: Bool = false,  // by CHANGED, in this turn
   last_piece: (MonotonicTime, Int)? = none,
@@ -253,13 +254,18 @@ fn Client.read(edit self, state: State, model: Model, now: MonotonicTime) -> Boo
   not lines.is_empty()
 }
 
-// Each new caller outside the open call rings once, but not while the reader has the turn.
+// Each new caller outside the open call rings once. A turn only delays that: when it ends, those
+// who would have rung do so, if they still have something waiting.
 fn Client.check_rings(edit self, rings: [Text], model: Model) {
-  var callers = model.callers_of(@who).filter(other => other != @partner)
-  if @turn == "yours" { callers = @rung_by }
-  new_callers = callers.filter(other => not @rung_by.has(other))
-  expect rings.sorted() == new_callers.map(other => names[other]).sorted()
-  @rung_by = callers
+  callers = model.callers_of(@who).filter(other => other != @partner)
+  for other in callers {
+    if not @callers.has(other) { @rings_due.push_unique(other) }
+  }
+
+  due = if @turn == "yours" { [] } else { replace(edit @rings_due, []) }
+  expect rings.sorted()
+    == due.filter(other => callers.has(other)).map(other => names[other]).sorted()
+  @callers = callers
 }
 
 // The holder hears each knock once, and again after CALL.
@@ -319,7 +325,8 @@ fn parse_held(line: Str) -> (Int, Text) {
 
 fn Client.reconnect(edit self, edit state: State, model: Model) {
   @session = Session(names[@who])
-  @rung_by = []
+  @callers = []
+  @rings_due = []
   @open_call(edit state, model, @partner)
 }
 
