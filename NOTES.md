@@ -29,6 +29,7 @@
     `CALL`, or take a new turn.
 14. A peek changes nothing: apart from its answer, we both get the same lines as if I hadn't given it.
 15. A peek never shows me text from any call but the one that I have open.
+16. My turn may delay a ring, but never loses one for something that's still waiting.
 
 ## Other rules
 - A call has two people, and anyone with a token may call anyone else in `TOKENS`.
@@ -37,6 +38,10 @@
 - A sent message is final. Corrections are for the message that's being composed.
 - A ring can't be dismissed. It comes at every sign-in while the other person has a draft, the turn, a
   standing knock or an unconfirmed message, even after their token is withdrawn.
+- When my turn ends, I get one `RING` from each person who would have rung meanwhile, if they still
+  have something waiting for me. A ring that has stood all along isn't repeated.
+- With or without a turn, a ring that ends and starts again while my connection is busy, saving one
+  command or waiting for me to read, counts as having stood all along.
 - A knock rings as a message would. So it doesn't ring again for someone who has already rung, and it
   waits while the holder has the turn in another call that's open.
 - A word ends at a space, or at Chinese or Japanese punctuation. A sentence ends at a space after `…`

@@ -132,8 +132,12 @@ pub fn Session.catch_up(edit self, view: View, now: MonotonicTime) -> Text {
     call = view.call else panic("the view is of this session")
     output = open.catch_up(call, view.preferences, now)
 
-    // Someone who has the turn isn't interrupted by other calls either.
-    if call.turn is :yours { return output }
+    // Someone who has the turn isn't interrupted by other calls either. But a ring that has ended
+    // is forgotten now, so that its caller's next one comes when the turn is over.
+    if call.turn is :yours {
+      @announced = @announced.intersection(Set.of(view.other_callers))
+      return output
+    }
   }
 
   for caller in view.other_callers {
