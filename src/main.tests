@@ -1208,6 +1208,35 @@ test "two callers can have the same short form, and each defines and forgets onl
   })
 }
 
+// Returns the draft that Ann gets by typing `text` on an empty one.
+fn draft_from(text: Str) -> Text? {
+  (try send("ann", "CLEAR\nTYPE {text}").last()).strip_prefix("DRAFT ")
+}
+
+test "a short form's capital doesn't change a dose" {
+  with_server(() => {
+    micro = each("\u{b5}", "\u{3bc}")
+    _ = join("ann", "bo")
+    _ = send("ann", "DEFINE mcg {micro}g\nDEFINE u you\nDEFINE dose 5 mg")
+    expect draft_from("50 Mcg ") == "50 {micro}g "
+    expect draft_from("U Dose ") == "You 5 mg "
+  })
+}
+
+test "a short form's capital is neither lost nor taken for another letter's" {
+  with_server(() => {
+    _ = join("ann", "bo")
+    _ = send(
+      "ann",
+      "DEFINE qt ¿qué tal?\nDEFINE iy iyiyim\nDEFINE μπ μπορώ\nDEFINE ışk ışığı kapat",
+    )
+    expect draft_from("Qt ") == "¿Qué tal? " and draft_from("qt ") == "¿qué tal? "
+    expect draft_from("İy ") == "İyiyim " and draft_from("Iy ") == "Iyiyim "
+    expect draft_from("Μπ ") == "Μπορώ "
+    expect draft_from("Işk ") == "Işk "
+  })
+}
+
 test "a blank braille cell is a space in text, but doesn't separate the parts of a command" {
   with_server(() => {
     cell = "\u{2800}"
