@@ -54,3 +54,49 @@ test "whatever can end a sentence can follow an abbreviation" {
 
   expect stops.filter(mark => typed("u{mark} ") != "you{mark} ") == []
 }
+
+// ## Capitals
+
+// Returns what `word` becomes for someone whose only abbreviation is `short`.
+fn expanded(word: Str, short: Str, expansion: Expansion) -> Text {
+  var draft: Text = word, settled: Size = 0
+  expand_last_word(edit draft, edit settled, asked => if asked == short { expansion } else { none })
+  draft
+}
+
+test "an expansion that begins as its short form does gets the very capital that was typed" {
+  wrong = samples.having("Cased").filter(capital => {
+    small = unicode.lower_char(capital)
+    expanded("{capital}x", "{small}x", "{small}yz") != "{capital}yz"
+  })
+
+  expect wrong == []
+}
+
+test "any other expansion gets its usual capital, but a micro sign never changes" {
+  wrong = (samples.having("Cased") + samples.having("Decimal_Number")).filter(letter => {
+    capital = if letter is '\u{b5}' | '\u{3bc}' { letter } else { unicode.title_char(letter) }
+    expanded("Xx", "xx", "{letter}g") != "{capital}g"
+  })
+
+  expect wrong == []
+}
+
+const opening_marks = samples.opening_marks() + ['¿', '¡']
+
+test "whatever marks open an expansion, its capital is the one that it would get without them" {
+  (word, short, expansion, expected) = each(
+    ("Qt", "qt", "tal", "Tal"),
+    ("İy", "iy", "iyi", "İyi"),
+    ("Mcg", "mcg", "µg", "µg"),
+    ("Dose", "dose", "5 mg", "5 mg"),
+    ("Open", "open", "", ""),
+  )
+
+  more = each("", "(¡", "\u{200c}")
+  wrong = opening_marks.filter(mark => {
+    expanded(word, short, "{mark}{more}{expansion}") != "{mark}{more}{expected}"
+  })
+
+  expect wrong == []
+}
