@@ -63,6 +63,10 @@
   closing punctuation around it. Those can't be at its own edges, but braces can. A first capital
   carries over, and otherwise case has to match. A backspace then erases one character of the
   expansion.
+- That capital goes on the expansion's first character after any opening quotes, brackets, `¿` or `¡`.
+  If the short form was defined with that same first letter, it's the capital that I typed. Otherwise
+  it's the usual capital, but `µ` (U+00B5 or U+03BC) stays as it is. Here too, a brace isn't a bracket,
+  and `’` is an apostrophe.
 - After an expansion or a `VERBATIM`, the draft is settled up to the end of the text that it added,
   which leaves out any marks after an expansion. Erasing leaves what remains as settled as it was, and
   what `TYPE` adds next is fresh. A short form is expanded only if none of it is settled. That's saved

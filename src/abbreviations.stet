@@ -53,7 +53,7 @@ pub fn expand_last_word(edit draft: Text, edit settled: Size, look_up: fn(Str) -
 
 // Only these marks may stand around an abbreviation, so "u" is left alone in "u-turn" and "@u".
 fn split_marks(word: Str) -> (Str, Str, Str) {
-  (opening, rest) = unicode.split_prefix_where(word, c => marks.can_open(c) or marks.is_modifier(c))
+  (opening, rest) = split_opening(word)
   (_, tail) =
     unicode.split_suffix_where(rest, c => marks.can_follow_word(c) or marks.is_modifier(c))
 
@@ -62,15 +62,30 @@ fn split_marks(word: Str) -> (Str, Str, Str) {
   (opening, rest[..rest.size - closing.size], closing)
 }
 
+fn split_opening(text: Str) -> (Str, Str) {
+  unicode.split_prefix_where(text, c => marks.can_open(c) or marks.is_modifier(c))
+}
+
 // A capital at the start carries over, so "Brb" gives "Be right back". "BRB" is a different word.
 fn expansion_of(short: Str, look_up: fn(Str) -> Expansion?) -> Text? {
   if Short.of(short) is none { return none }
   if look_up(short) is some(expansion) { return expansion }
-  expansion = try look_up(with_first_letter(short, unicode.lower_char))
-  with_first_letter(expansion, unicode.title_char)
+  (capital, size) = try short.decode_char(0)
+  expansion = try look_up("{unicode.lower_char(capital)}{short[size..]}")
+  with_capital(expansion, capital)
 }
 
-fn with_first_letter(text: Str, change: fn(Char) -> Char) -> Text {
-  (first, size) = text.decode_char(0) else return text
-  "{change(first)}{text[size..]}"
+// `typed` is the capital that the short form was typed with.
+fn with_capital(expansion: Str, typed: Char) -> Text {
+  (opening, rest) = split_opening(expansion)
+  (first, size) = rest.decode_char(0) else return expansion
+  capital = if first == unicode.lower_char(typed) {
+    typed  // Only the typist knows whether i's capital is I or İ.
+  } else if first is '\u{b5}' | '\u{3bc}' {
+    first  // Micro's capital looks like M, so "µg" would be read as milligrams.
+  } else {
+    unicode.title_char(first)
+  }
+
+  "{opening}{capital}{rest[size..]}"
 }
