@@ -343,6 +343,29 @@ test "a reader of sentences gets a title with the name that follows it" {
   })
 }
 
+test "full-width and half-width Japanese marks end words and sentences, so BACKWORD stops at them" {
+  with_server(() => {
+    mark = each("．", "｡", "､")
+    mode = each("words", "sentences")
+    start_call(mode)
+    _ = send("ann", "TYPE 痛いです{mark}薬をください{mark}あ")
+    is_finished = mode == "words" or mark != "､"
+    expect heard("bo")
+      == if is_finished { ["TEXT 痛いです{mark}", "TEXT 薬をください{mark}"] } else { [] }
+    expect send("ann", "BACKWORD") == ["OK", "DRAFT 痛いです{mark}薬をください{mark}"]
+    expect heard("bo") == []
+  })
+}
+
+test "a full-width point doesn't split a number, and a half-width stop ends a short form" {
+  with_server(() => {
+    start_call(each("words", "sentences"))
+    _ = send("ann", "TYPE １．５錠です．")
+    expect heard("bo") == ["TEXT １．５錠です．"]
+    expect send("ann", "CLEAR\nDEFINE u you\nTYPE u｡").last() == "DRAFT you｡"
+  })
+}
+
 test "a sent message can't be erased, and a blank one can't be sent" {
   with_server(() => {
     start_call("words")
