@@ -129,6 +129,46 @@ test "every kind of space splits, erases, expands and sends as a plain one does"
   }
 }
 
+// Unicode's full-width and half-width stops and pauses.
+const wide_and_narrow_marks =
+  samples.having("Terminal_Punctuation").filter(c => c is '\u{ff00}'..='\u{ffef}')
+
+const stops = samples.having("Sentence_Terminal")
+
+// Each * stands for a mark.
+const marked_prose: List<Text> = ["あ", "u", " ", "*", "*", "0", "9", "０", "９", "(", "」"]
+
+// Returns what's done with a draft, one thing to a line, with a * for each stop or pause.
+fn treatment_of(draft: MessageText) -> Text {
+  lines: List<Text> = [
+    units_as_seen(draft, :words).join("|"),
+    units_as_seen(draft, :sentences).join("|"),
+    plain_edit(draft, :back_word),
+    typed(draft).text,
+    sent(draft),
+    "{abbreviations.is_valid_short(draft)}",
+  ]
+
+  lines.join("\n").chars
+    .map(c => if c is '.' | '。' | '、' or wide_and_narrow_marks.has(c) { "*" } else { "{c}" })
+    .join("")
+}
+
+test "a stop or pause of any width acts as 。 or 、 does, but ． after a digit acts as a point" (
+  picks: Picks,
+) {
+  pattern = picks.map(pick => marked_prose[Int(pick) % marked_prose.size]).join("")
+  for mark in wide_and_narrow_marks {
+    var plain = copy pattern
+    if mark == '．' {
+      for digit in "09０９".chars { plain = plain.replace("{digit}*", "{digit}.") }
+    }
+
+    expect treatment_of(pattern.replace("*", "{mark}"))
+      == treatment_of(plain.replace("*", if stops.has(mark) { "。" } else { "、" }))
+  }
+}
+
 fn u_means_you(short: Str) -> Expansion? {
   if short == "u" { "you" } else { none }
 }
