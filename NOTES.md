@@ -47,6 +47,10 @@
 - A word ends at a space, or at Chinese or Japanese punctuation. A sentence ends at a space after `…`
   or any language's `.`, `!` or `?`, with or without closing quotes and brackets, or straight after
   `。`, `！` or `？`. `SEND` finishes both.
+- `．` (U+FF0E) and `｡` (U+FF61) act as `。` does, and `､` (U+FF64) as `、` does, for words, sentences and
+  abbreviations. So `DEFINE` refuses them in a short form, and one that was saved earlier is no longer
+  expanded. But straight after a digit (0 to 9, or ０ to ９), `．` acts as `.` does, so `１．５` is never
+  split.
 - "Mr.", "Mrs.", "Ms.", "Dr.", "Prof.", "St.", "vs.", "e.g." and "i.e." don't end a sentence, in
   upper or lower case.
 - In text, a blank braille cell (U+2800) counts wherever a space does. So `DEFINE` refuses one in a

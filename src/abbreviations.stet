@@ -10,7 +10,7 @@ pub type Expansion = Text where 1 <= it.size <= 1_024
 
 // Whether this could be typed as one word, and so could ever be expanded.
 pub fn is_valid_short(short: Str) -> Bool {
-  not short.chars.any(c => units.ends_word(c)) and split_marks(short).1 == short
+  units.last_word(short) == short and split_marks(short).1 == short
 }
 
 // Adds typed text to a draft, whose first `settled` bytes are never expanded.
@@ -29,7 +29,7 @@ pub fn type_into(edit draft: Text, edit settled: Size, typed: Str, look_up: fn(S
 
     invariant (old draft + typed).bytes.ends_with(draft.bytes[settled..] + _rest.bytes)
 
-    if units.ends_word(c) { expand_last_word(edit draft, edit settled, look_up) }
+    if units.ends_word(draft, c) { expand_last_word(edit draft, edit settled, look_up) }
     draft.push_char(c)
   }
 }

@@ -39,6 +39,8 @@ test is_valid_short {
   "’em"   => true
   "a b"   => false
   "dr."   => false
+  "a．b"  => false
+  "1．5"  => true
 }
 
 test "an abbreviation is expanded beside any language's quotes, brackets and closing punctuation" {

@@ -7,21 +7,36 @@ import ./marks
 import ./preferences { Mode }
 
 // Chinese and Japanese put no space after their punctuation.
-const unspaced_stops = "。！？"
-const unspaced_pauses = "，、；："
+const unspaced_stops = "。．｡！？"
+const unspaced_pauses = "，、､；："
 
 // These end in a full stop, but seldom end a sentence.
 const short_forms: List<Text> = ["mr.", "mrs.", "ms.", "dr.", "prof.", "st.", "vs.", "e.g.", "i.e."]
 
-// Whether `c` finishes the word before it.
-pub fn ends_word(c: Char) -> Bool {
-  marks.is_space(c) or is_among(c, unspaced_stops) or is_among(c, unspaced_pauses)
+// Whether `c` finishes the word that `before` ends in.
+pub fn ends_word(before: Str, c: Char) -> Bool {
+  marks.is_space(c) or is_unspaced_stop(before, c) or is_among(c, unspaced_pauses)
+}
+
+// After a digit, ． may be a decimal point, so like "." it ends nothing until a space follows.
+fn is_unspaced_stop(before: Str, c: Char) -> Bool {
+  if c == '．' and split_last(before) is some((_, '0'..='9' | '０'..='９')) { return false }
+  is_among(c, unspaced_stops)
 }
 
 fn is_among(c: Char, set: Str) -> Bool { set.chars.any(member => member == c) }
 
 // Returns what follows the last character that ends a word.
-pub fn last_word(text: Str) -> Str { unicode.split_suffix_where(text, c => not ends_word(c)).1 }
+pub fn last_word(text: Str) -> Str {
+  for at in reverse 0..text.size {
+    if not text.is_boundary(at) { continue }
+    if text.decode_char(at) is some((c, size)) and ends_word(text[..at], c) {
+      return text[at + size..]
+    }
+  }
+
+  text
+}
 
 // Whether a unit ends just before byte `at`.
 pub spec fn ends_at(text: Str, at: Int, mode: Mode) -> Bool {
@@ -92,13 +107,13 @@ fn is_end(text: Str, at: Size, mode: Mode) -> Bool {
 // Of several spaces, only the first finishes a word, so that no word is just a space.
 fn finishes_word(text: Str) -> Bool {
   (before, last) = split_last(text) else return false
-  if not marks.is_space(last) { return ends_word(last) }
-  split_last(before) is some((_, previous)) and not ends_word(previous)
+  if not marks.is_space(last) { return ends_word(before, last) }
+  split_last(before) is some((earlier, previous)) and not ends_word(earlier, previous)
 }
 
 fn finishes_sentence(text: Str) -> Bool {
   (before, last) = split_last(text) else return false
-  if not marks.is_space(last) { return is_among(last, unspaced_stops) }
+  if not marks.is_space(last) { return is_unspaced_stop(before, last) }
 
   word = unicode.trim_where(last_word(before), c => {
     marks.can_open(c) or marks.can_close(c) or marks.is_modifier(c)

@@ -26,6 +26,9 @@ test marked {
   "See Dr. Lee (e.g. today). O", :sentences => "See Dr. Lee (e.g. today). |"
   "He said \"no!\" then.  Ok. ", :sentences => "He said \"no!\" |then. | Ok. |"
   "你好，我很好。谢", :sentences            => "你好，我很好。|"
+  "１．５錠． 2． は", :words               => "１．５錠．| 2． |"
+  "１．５錠．2． は", :sentences            => "１．５錠．|2． |"
+  "０\u{fe00}．５．．は", :sentences        => "０\u{fe00}．５．．|"
   "好吗？好！谢", :sentences                => "好吗？|好！|"
   "मैं ठीक हूँ। आप", :sentences                 => "मैं ठीक हूँ। |"
   "Ask “Dr. Lee” now. O", :sentences        => "Ask “Dr. Lee” now. |"
