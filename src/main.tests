@@ -410,10 +410,16 @@ test "a message is forgotten once both sides have confirmed it" {
   })
 }
 
+// Cy's definitions use up any room that the store's log already has.
 fn fill_disk() {
   scenarios.main_host().edit_disk(disk => { disk.free_bytes = 0 })
-  _ = sign_in("cy", "cy")
-  expect send("cy", "DEFINE u you") == ["BYE down"]
+  for expansion in ["you".repeat(300), "you"] {
+    _ = sign_in("cy", "cy")
+    var reply: List<Text> = ["OK"]
+    while reply == ["OK"] { reply = send("cy", "DEFINE u {expansion}") }
+    expect reply == ["BYE down"]
+    close("cy")
+  }
 }
 
 test "messages can be read and confirmed when the disk is full, since that's how room is made" {
@@ -1556,6 +1562,47 @@ test "a client that repeats RELEASE or GOT on a full disk doesn't use up the roo
     replies = write_bytes("bo", each("RELEASE\n", "GOT 0\n").repeat(500), 30s)
     expect replies.bytes() == "OK\n".repeat(500)
     expect spoken(send("ann", "RELEASE")) == ["TEXT Milk?", "END 2"]
+  })
+}
+
+// Gives many commands without waiting, and returns how many of them get OK.
+fn count_accepted(connection: Str, lines: Str) -> Int {
+  reply = scenarios.write_bytes_until(connection, lines, 1m, sofar => {
+    sofar.is_closed() or sofar.bytes().utf8_lossy().count("OK") == lines.count("\n")
+  })
+
+  reply.bytes().utf8_lossy().count("OK")
+}
+
+// Ann and Bo each confirm messages 2 to `last`, one at a time.
+fn confirm_each(last: Int) {
+  lines = List.filled_by(last - 1, i => "GOT {i + 2}\n").join("")
+  for name in ["ann", "bo"] {
+    _ = receive(name)
+    expect count_accepted(name, lines) == last - 1
+  }
+}
+
+test "on a full disk, both can confirm a full call one by one, whatever their drafts, and turns still end" {
+  set_time_limit(120s)
+  with_server(() => {
+    start_call("words")
+    _ = send("ann", "CALL cy\nHOLD\nCALL bo\nHOLD")
+    _ = join("cy", "ann")
+    _ = send("cy", "TYPE Help\nSEND")
+    close("cy")
+    expect count_accepted("bo", "TYPE hi\nSEND\n".repeat(1_000)) == 2_000
+    (ann_draft, bo_draft) = ("a".repeat(4_096), "b".repeat(4_096))
+    _ = send("ann", "TYPE {ann_draft}")
+    _ = send("bo", "TYPE {bo_draft}")
+    fill_disk()
+
+    expect send("ann", "RELEASE").last() == "END 1001"
+    confirm_each(last: 1_001)
+    _ = send("ann", "CALL cy")
+    expect send("ann", "RELEASE") == ["OK", "TURN open", "TEXT Help", "END 2"]
+    expect send("ann", "CALL bo").has("DRAFT {ann_draft}")
+    expect send("bo", "CALL ann").has("DRAFT {bo_draft}")
   })
 }
 
