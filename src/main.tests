@@ -1553,6 +1553,30 @@ test "however a call stands when the disk fills, its two people can read and con
   })
 }
 
+// So how much of the reserve they need doesn't depend on what anyone has written.
+test "however a call stands, the commands that work on a full disk write nobody's text to it" (
+  moves: Moves,
+) {
+  with_server(() => {
+    start_call("words")
+    for (is_ann, move) in moves {
+      _ = send(if is_ann { "ann" } else { "bo" }, "VERBATIM my words\n{move.line}")
+    }
+
+    for name in ["ann", "bo"] { _ = send(name, "DEFINE mw my words\nVERBATIM my words") }
+    writes = scenarios.count_writes_containing("my words")
+    expect writes > 0
+
+    confirmations = List.filled_by(2 * moves.size, i => "GOT {i + 1}").join("\n")
+    for lines in ["LISTEN", "RELEASE", confirmations] {
+      for name in ["ann", "bo"] { _ = send(name, lines) }
+    }
+
+    expect stored_rows("messages").is_empty()
+    expect scenarios.count_writes_containing("my words") == writes
+  })
+}
+
 test "a client that repeats RELEASE or GOT on a full disk doesn't use up the room to end a turn" {
   with_server(() => {
     start_call("words")
