@@ -101,9 +101,9 @@
 - A call keeps up to 1,000 messages that either side has yet to confirm, and one more for the holder
   of the turn. After that `SEND` gets `ERR full`, and the draft stays. There's no quota for each
   caller, so one who writes to everyone can fill the store.
-- On a full disk, `RELEASE`, `LISTEN` and `GOT` still work, from the store's reserve of about 1 MB, so
-  that held replies can be read and room made. Any change that can't be saved, such as a new knock,
-  gets `BYE down`, so that later keys don't act on the wrong text.
+- On a full disk, `RELEASE`, `LISTEN` and `GOT` still work, for as long as the store's reserve lasts
+  (README.md), so that held replies can be read and room made. Any change that can't be saved, such as
+  a new knock, gets `BYE down`, so that later keys don't act on the wrong text.
 - A public address gets `BYE bad_token` for 30 wrong tokens, and for one more every 2 s. Beyond that
   they get `BYE try_later`. A right token still signs in, so a guesser can't lock out a neighbor. Local
   and private addresses, such as a TLS proxy's, aren't counted.

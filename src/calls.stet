@@ -121,6 +121,15 @@ pub fn Call.set_draft(edit self, side: Side, draft: Draft) {
   party = Party { ..party, draft: draft.text, settled: draft.settled }
 }
 
+pub data Drafts { first: Draft = Draft {}, second: Draft = Draft {} }
+
+pub fn Call.drafts(self) -> Drafts { Drafts { first: @draft(:first), second: @draft(:second) } }
+
+pub fn Call.set_drafts(edit self, drafts: Drafts) {
+  @set_draft(:first, drafts.first)
+  @set_draft(:second, drafts.second)
+}
+
 // ## The turn
 
 pub fn Call.turn(self, side: Side) -> Turn {

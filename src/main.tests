@@ -1613,7 +1613,8 @@ test "on a full disk, both can confirm a full call one by one, whatever their dr
     start_call("words")
     _ = send("ann", "CALL cy\nHOLD\nCALL bo\nHOLD")
     _ = join("cy", "ann")
-    _ = send("cy", "TYPE Help\nSEND")
+    _ = send("bo", "CALL cy\nHOLD\nCALL ann")
+    _ = send("cy", "TYPE Help\nSEND\nCALL bo\nTYPE Help\nSEND")
     close("cy")
     expect count_accepted("bo", "TYPE hi\nSEND\n".repeat(1_000)) == 2_000
     (ann_draft, bo_draft) = ("a".repeat(4_096), "b".repeat(4_096))
@@ -1624,9 +1625,62 @@ test "on a full disk, both can confirm a full call one by one, whatever their dr
     expect send("ann", "RELEASE").last() == "END 1001"
     confirm_each(last: 1_001)
     _ = send("ann", "CALL cy")
-    expect send("ann", "RELEASE") == ["OK", "TURN open", "TEXT Help", "END 2"]
-    expect send("ann", "CALL bo").has("DRAFT {ann_draft}")
-    expect send("bo", "CALL ann").has("DRAFT {bo_draft}")
+
+    // Bo's draft rings, now that their call isn't her open one.
+    expect send("ann", "RELEASE") == ["OK", "TURN open", "TEXT Help", "END 2", "RING bo"]
+
+    crash()
+    expect join("ann", "bo").has("DRAFT {ann_draft}")
+    expect join("bo", "ann").has("DRAFT {bo_draft}")
+    _ = send("bo", "CALL cy")
+    expect send("bo", "LISTEN") == ["OK", "TEXT Help", "END 2"]
+  })
+}
+
+test "the reserve covers a full call between names of 64 bytes, as README.md says" {
+  set_time_limit(120s)
+  (ann, bo) = ("a".repeat(64), "b".repeat(64))
+  with_server(() => {
+    start(["TOKENS={ann}:{token("ann")},{bo}:{token("bo")},cy:{token("cy")}"])
+    _ = join("ann", bo)
+    _ = join("bo", ann)
+    _ = send("ann", "HOLD")
+    expect count_accepted("bo", "TYPE hi\nSEND\n".repeat(1_000)) == 2_000
+    fill_disk()
+    expect send("ann", "LISTEN").last() == "END 1001"
+    confirm_each(last: 1_001)
+    expect send("ann", "RELEASE") == ["OK", "TURN open"]
+  })
+}
+
+// The relay saved these when a call's row had its drafts. Ann had the turn, Bo had replied "hi" 60
+// times, and each had a draft of 4,096 bytes. Ann had also defined "ms" and given Cy "I have ms"
+// verbatim, and he had typed "Are you".
+const files_with_drafts_in_calls = embed "../test/data-with-drafts-in-calls/"
+
+test "a call that an earlier relay saved can be confirmed on a full disk, and keeps its drafts" {
+  with_saved_data(files_with_drafts_in_calls, () => {
+    _ = join("ann", "bo")
+    _ = join("bo", "ann")
+    fill_disk()
+    expect send("ann", "RELEASE").last() == "END 61"
+    confirm_each(last: 61)
+
+    crash()
+    expect join("ann", "bo").has("DRAFT {"a".repeat(4_096)}")
+    expect join("bo", "ann").has("DRAFT {"b".repeat(4_096)}")
+  })
+}
+
+test "a draft that an earlier relay saved rings until it's erased, and stays settled" {
+  with_saved_data(files_with_drafts_in_calls, () => {
+    expect sign_in("ann", "ann") == ["WELCOME words 0 ann", "RING bo", "RING cy"]
+    expect join("cy", "ann").has("DRAFT Are you")
+    _ = send("cy", "CLEAR")
+
+    expect sign_in("tablet", "ann") == ["WELCOME words 0 ann", "RING bo"]
+    expect sign_in("phone", "cy") == ["WELCOME words 0 cy", "RING ann"]
+    expect spoken(send("tablet", "CALL cy\nSEND")) == ["SAID 1 I have ms"]
   })
 }
 

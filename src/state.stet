@@ -2,7 +2,7 @@
 import server/saved_state
 import server/store
 import ./abbreviations { Expansion, Short, max_abbreviations }
-import ./calls { Call, CallKey, Seat, Side, Turn, respects_other }
+import ./calls { Call, CallKey, Drafts, Seat, Side, Turn, respects_other }
 import ./drafts { Draft, MessageText }
 import ./preferences { Mode, Pace, Preferences }
 import ./refusal { Refusal }
@@ -26,10 +26,24 @@ CallIndexes is store.Indexes<CallKey, Call> {
   }
 }
 
+// A row of `calls` has no drafts, so this finds the rest of the news.
+data DraftIndexes { ringing: store.Index<Text> }
+
+DraftIndexes is store.Indexes<CallKey, Drafts> {
+  fn add_keys(edit self, key: CallKey, drafts: Drafts) {
+    if not drafts.second.text.is_empty() { @ringing.add(key.0) }
+    if not drafts.first.text.is_empty() { @ringing.add(key.1) }
+  }
+}
+
+// A change writes the whole of each row that it touches. So a call's drafts are kept apart from the
+// rest of it, which has to change many times within a full disk's reserve. Earlier relays kept them
+// in `calls`, where they stay until that call next changes.
 pub type State {
   preferences: store.Table<Text, Preferences> = store.Table(),
   expansions: store.Table<(Text, Text), Expansion> = store.Table(),  // by owner and short form
   calls: store.Table<CallKey, Call, store.InMemory, CallIndexes> = store.Table(),
+  drafts: store.Table<CallKey, Drafts, store.InMemory, DraftIndexes> = store.Table(),
   messages: store.Table<MessageKey, Message> = store.Table(),
 }
 
@@ -126,7 +140,11 @@ pub fn State.forget(edit self, name: Str, short: Short) { @expansions.remove((na
 
 // ## Calls
 
-pub fn State.call(self, key: CallKey) -> Call { @calls.get(key) else Call() }
+pub fn State.call(self, key: CallKey) -> Call {
+  var call = @calls.get(key) else Call()
+  if @drafts.get(key) is some(drafts) { call.set_drafts(drafts) }
+  call
+}
 
 pub fn State.draft(self, seat: Seat) -> Draft { @call(seat.key).draft(seat.side) }
 
@@ -136,15 +154,31 @@ pub spec fn State.confirmed(self, seat: Seat) -> Size { @call(seat.key).party(se
 
 // Returns the people who have written to `name`, or are writing or knocking.
 pub fn State.callers_of(self, name: Str) -> List<Text> {
-  keys = @calls.all_with_key(it => it.ringing, name).keys()
+  var keys = @calls.all_with_key(it => it.ringing, name).keys()
+  keys.append(@drafts.all_with_key(it => it.ringing, name).keys())
+  keys.sort()
+  keys.dedup()
   keys.map(key => if key.0 == name { key.1 } else { key.0 })
 }
 
 fn State.change_call<T: Owned>(edit self, key: CallKey, change: fn(edit Call) -> T) -> T {
   var call = @call(key)
   outcome = change(edit call)
-  @calls.put(key, call)
+  @save_call(key, call)
   outcome
+}
+
+fn State.save_call(edit self, key: CallKey, call: Call) {
+  // The call reads back whole, and no other changes.
+  claim @call(key) == call
+  claim every other: CallKey { other == key or @call(other) == (old self).call(other) }
+
+  drafts = call.drafts()
+  if drafts != (@drafts.get(key) else Drafts {}) { @drafts.put(key, drafts) }
+
+  var rest = call
+  rest.set_drafts(Drafts {})
+  @calls.put(key, rest)
 }
 
 pub fn State.set_draft(edit self, seat: Seat, draft: Draft) {
@@ -288,6 +322,7 @@ fn State.first_message_between(self, key: CallKey, number: Size, last: Size) -> 
 // Records that a side has the messages up to `number`, and forgets those that both sides have.
 pub fn State.confirm(edit self, seat: Seat, number: Size) {
   claim @calls.differs_only_at(old @calls, seat.key)
+  claim @drafts.differs_only_at(old @drafts, seat.key)
   claim respects_other((old self).call(seat.key), @call(seat.key), seat.side)
   claim @draft(seat) == (old self).draft(seat)
   claim @confirmed(seat) == max(number, (old self).confirmed(seat))

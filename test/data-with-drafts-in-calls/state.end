@@ -1,0 +1,2 @@
+
+3624613271 28014 130 2 2017
