@@ -8,78 +8,10 @@ import io
 import net
 import settings
 import tasks
-import server/listener { Connection }
+import server/listener
+import ./clients { Client, caller_count, largest_message, start_relay, token }
 
-const caller_count = 200
 const modes: List<Text> = ["keys", "words", "sentences"]
-
-fn token(caller: Int) -> Text { "{caller}-0123456789abcdef" }
-
-fn start_relay(port: net.Port, setup: Str = "true") -> exec.Child {
-  program = Env.get("PROGRAM") else panic("PROGRAM isn't set")
-  tokens = List.filled_by(caller_count, i => "caller{i}:{token(i)}").join(",")
-
-  // With no umask, the files are private only if the relay makes them so.
-  command = exec.any_program("/usr/bin/env", [
-    "TOKENS={tokens}",
-    "sh",
-    "-c",
-    "{setup} && " + `umask 0 && exec "$0" "$@"`,
-    copy Str(program),
-    "--listen",
-    "127.0.0.1:{port}",
-  ])
-  :started(relay) = exec.start(command, exec.Start { output: :pipe, error: :inherit })
-    else panic("the relay didn't start")
-  if Exec.stream(relay, :output)?.next() is none { panic("the relay didn't start") }
-  relay
-}
-
-// A client, which keeps the other person's messages as README.md says to.
-unique type Client {
-  socket: net.Conn,
-  connection: Connection,
-  incoming: Text = "",
-  received: List<Text> = [],
-}
-
-// Callers 0 and 1 call each other, and so do 2 and 3.
-fn Client.new(port: net.Port, caller: Int, mode: Str) -> Client {
-  socket = net.connect("127.0.0.1", port)
-  connection = listener.wrap_outgoing(socket.id(), 60s)
-  var client = Client { socket, connection }
-  client.connection.send("HELLO {token(caller)}\n")
-  client.request("MODE {mode}")
-  client.request("CALL caller{caller ^ 1}")
-  client
-}
-
-fn Client.read(edit self) -> Text {
-  line = @connection.read_line(10_000).into_text() else panic("a character was split")
-  if line.strip_prefix("TEXT ") is some(text) { @incoming.add(text) }
-  if line.starts_with("END ") { @received.push(replace(edit @incoming, "")) }
-  if line.strip_prefix("FIX ") is some(fix) {
-    (removed, added) = fix.cut('\t')
-    kept = @incoming.strip_suffix(removed) else panic("text that wasn't shown was taken back")
-    @incoming = "{kept}{added else panic("a correction has no tab")}"
-  }
-
-  line
-}
-
-fn Client.request(edit self, line: Str, expected: Str = "OK") {
-  @connection.send("{line}\n")
-  loop {
-    reply = @read()
-    if reply == expected { return }
-    if ["OK", "ERR", "BYE"].any(word => reply.starts_with(word)) { panic("a wrong reply") }
-  }
-}
-
-fn Client.expect_messages(edit self, expected: [Text]) {
-  while @received.size < expected.size { _ = @read() }
-  if @received != expected { panic("the text that arrived isn't what was sent") }
-}
 
 fn everyone_types_at_once(port: net.Port) {
   tasks.map_index(caller_count - 2, i => {
@@ -92,16 +24,6 @@ fn everyone_types_at_once(port: net.Port) {
     client.request("SEND")
     client.expect_messages(["Hello. This is {caller ^ 1}. Call my doctor"])
   })
-}
-
-// Messages of the greatest size, in shapes that are hard to split into units.
-fn largest_message(index: Int) -> Text {
-  match index {
-    0 => "🇳🇿".repeat(512)
-    1 => "é{"\u{301}".repeat(2_047)}"
-    2 => "。".repeat(1_365)
-    else => "{index}. {"Is it so? ".repeat(410)}".first_bytes(4_096)
-  }
 }
 
 // The first key takes the turn, and the holder then listens to a call that's full of held replies.

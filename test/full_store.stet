@@ -1,0 +1,68 @@
+// Tries the built relay with its store's memory full, which a simulation can't show.
+import exec
+import net
+import settings
+import tasks
+import ./clients { Client, largest_message, sign_in, start_relay }
+
+// Each of these callers sends the longest messages until the store refuses one.
+fn fill_store(port: net.Port, callers: [Int]) {
+  text = largest_message(3)
+  tasks.map(callers, caller => {
+    var client = sign_in(port, caller)
+    for partner in 4..98 {
+      client.request("CALL caller{partner}")
+      var reply = client.reply_to("CLEAR")
+      while reply == "OK" {
+        reply = client.reply_to("VERBATIM {text}")
+        if reply == "OK" { reply = client.reply_to("SEND") }
+      }
+
+      if reply == "BYE down" { return }
+      if reply != "ERR full" { panic("a wrong reply") }
+    }
+
+    panic("the store didn't fill")
+  })
+}
+
+// The second of two callers sends these replies while the first has the turn.
+fn hold_replies(port: net.Port, holder: Int, replies: [Text]) {
+  Client(port, holder, "words").request("HOLD")
+  var replier = Client(port, holder + 1, "words")
+  for reply in replies {
+    replier.request("TYPE {reply}")
+    replier.request("SEND", "OK held")
+  }
+}
+
+fn expect_held(port: net.Port, replier: Int, replies: [Text]) {
+  var client = sign_in(port, replier)
+  client.request("CALL caller{replier ^ 1}")
+  client.expect_lines(List.filled_by(replies.size, i => "HELD {i + 2} {replies[i]}"))
+  client.expect_lines(["DRAFT ", "TURN wait"])
+}
+
+fn calls_open_when_the_store_is_full(port: net.Port) {
+  setup = "export DATA=full STET_MEMORY=256M"
+  replies = List.filled_by(1_000, largest_message)
+  var relay = start_relay(port, setup)
+  hold_replies(port, 0, replies[..500])
+  hold_replies(port, 2, replies)
+
+  for has_restarted in [false, true] {
+    if has_restarted { relay = start_relay(port, setup) }
+
+    // Many callers fill it quickly, and then one takes the room that their connections had.
+    fill_store(port, List.filled_by(100, i => i + 100))
+    fill_store(port, [if has_restarted { 98 } else { 99 }])
+    expect_held(port, 1, replies[..500])
+    expect_held(port, 3, replies)
+    if exec.stop(relay, :term, 10s) is not :exited(0) { panic("the relay didn't stop cleanly") }
+  }
+}
+
+fn main() {
+  port = settings.port("PORT") else panic("PORT isn't set")
+  calls_open_when_the_store_is_full(port)
+}
