@@ -62,7 +62,46 @@ fn calls_open_when_the_store_is_full(port: net.Port) {
   }
 }
 
+// With this little memory, a connection can't hold even half of the longest list of abbreviations.
+fn every_longest_answer_comes_when_the_store_is_full(port: net.Port) {
+  relay = start_relay(port, "export DATA=small STET_MEMORY=32M")
+  replies = List.filled_by(1_000, largest_message)
+  draft = largest_message(0)
+  definitions = List.filled_by(1_000, i => "{i.zero_pad(64)} {"x".repeat(1_024)}")
+  hold_replies(port, 0, replies)
+  Client(port, 0, "keys").request("TYPE {draft}")
+  var replier = sign_in(port, 1)
+  for definition in definitions { replier.request("DEFINE {definition}") }
+  fill_store(port, [99])
+
+  replier = sign_in(port, 1)
+  replier.connection.send("LIST\n")
+  while replier.read() != "DEFINED {definitions[0]}" {}
+  replier.expect_lines(definitions[1..].map(definition => "DEFINED {definition}") + ["OK"])
+  expect_held(port, 1, replies)
+  replier = sign_in(port, 1)
+  replier.request("CALL caller0")
+  replier.connection.send("PEEK\n")
+  while replier.read() != "SOFAR {draft}" {}
+  replier.expect_lines(["OK"])
+
+  // The whole call can be freed, read and confirmed, whether one message at a time or all at once.
+  var holder = sign_in(port, 0)
+  holder.request("CALL caller1")
+  holder.request("LISTEN")
+  holder.expect_messages(replies)
+  for number in 2..=1_001 { holder.request("GOT {number}") }
+  holder.request("RELEASE")
+  while not replier.read().starts_with("SAID 1001 ") {}
+  replier.request("GOT 1001")
+
+  // That has made room.
+  holder.request("SEND")
+  if exec.stop(relay, :term, 10s) is not :exited(0) { panic("the relay didn't stop cleanly") }
+}
+
 fn main() {
   port = settings.port("PORT") else panic("PORT isn't set")
+  every_longest_answer_comes_when_the_store_is_full(port)
   calls_open_when_the_store_is_full(port)
 }
