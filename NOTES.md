@@ -30,6 +30,8 @@
 14. A peek changes nothing: apart from its answer, we both get the same lines as if I hadn't given it.
 15. A peek never shows me text from any call but the one that I have open.
 16. My turn may delay a ring, but never loses one for something that's still waiting.
+17. With the disk or the store full, I can still open my call, and free, read and confirm a full call's
+    held replies. README.md says how far a full disk's reserve goes.
 
 ## Other rules
 - A call has two people, and anyone with a token may call anyone else in `TOKENS`.

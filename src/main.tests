@@ -531,6 +531,40 @@ test "opening a call shows a caller their own held replies, which isn't delivery
   })
 }
 
+// Bo gives CALL with 40 long replies held, and reads nothing, so the relay stops partway through
+// them. Returns the lines that he's due.
+fn stall_among_held_replies() -> List<Text> {
+  start_call("words")
+  _ = send("ann", "HOLD")
+  text = "x".repeat(4_096)
+  for _ in 0..40 { _ = send("bo", "TYPE {text}\nSEND") }
+  _ = write_bytes("bo", "CALL ann\n", 0s)
+  wait(1s)
+  ["OK"] + List.filled_by(40, i => "HELD {i + 2} {text}")
+}
+
+test "a turn that ends while HELD lines are on their way leaves none of them out" {
+  with_server(() => {
+    due = stall_among_held_replies()
+    expect send("ann", "RELEASE").last() == "END 41"
+    expect send("ann", "GOT 41") == ["OK"]
+    expect receive("bo").first_items(43) == due + ["DRAFT ", "TURN open"]
+  })
+}
+
+test "HELD lines stop short only for a connection whose successor has confirmed them" {
+  with_server(() => {
+    due = stall_among_held_replies()
+    _ = send("ann", "RELEASE")
+    _ = sign_in("tablet", "bo")
+    _ = send("tablet", "CALL ann")
+    for name in ["ann", "tablet"] { expect send(name, "GOT 41").last() == "OK" }
+
+    lines = receive("bo")
+    expect lines.size < due.size and lines == due[..lines.size - 1] + ["BYE replaced"]
+  })
+}
+
 test "a client that gives SEND by itself can tell after a dropped link whether its reply is held" {
   with_server(() => {
     start_call("words")

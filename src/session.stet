@@ -22,11 +22,15 @@ pub fn Session.welcome(self, state: State) -> Text {
   "WELCOME {mode.name} {pace} {@name}\n"
 }
 
+// One line of a reply. All of a list's text can come to megabytes, which a connection can't have
+// when the store is full. So its lines only name what's saved, and each is fetched as it's sent.
+pub type Line = plain(Text) | held(number: Size) | defined(short: Text)
+
 // What a request calls for.
 pub type Action =
-  | reply(Text)
+  | reply(List<Line>)
   | save(Command)  // The change gives the reply.
-  | opened_call(partner: Text, reply: Text)
+  | opened_call(partner: Text, reply: List<Line>)
 
 pub fn Session.accept(
   edit self,
@@ -54,7 +58,7 @@ pub fn Session.accept(
   claim if request is :peek { identical(self, old self) }
   claim if request is :peek {
     if @feed is some(open) {
-      succeeds and result == :reply("SOFAR {open.peek(state)}\nOK")
+      succeeds and result == :reply([:plain("SOFAR {open.peek(state)}"), :plain("OK")])
     } else {
       fails
     }
@@ -65,13 +69,13 @@ pub fn Session.accept(
     :set_pace(pace) => :save(:set_pace(@name, pace))
     :set_autohold(is_on) => :save(:set_autohold(@name, is_on))
     :show_autohold => {
-      :reply("AUTOHOLD {if state.preferences_of(@name).autohold { "on" } else { "off" }}\nOK")
+      setting = if state.preferences_of(@name).autohold { "on" } else { "off" }
+      :reply([:plain("AUTOHOLD {setting}"), :plain("OK")])
     }
     :define(short, expansion) => :save(:define(@name, short, expansion))
     :forget(short) => :save(:forget(@name, short))
     :list_abbreviations => {
-      lines = state.abbreviations_of(@name).map(((short, long)) => "DEFINED {short} {long}\n")
-      :reply("{lines.join("")}OK")
+      :reply(state.short_forms_of(@name).map(short => Line.defined(short)) + [:plain("OK")])
     }
     :call(partner) => {
       // What someone wrote can still be read after their token is withdrawn.
@@ -87,7 +91,7 @@ pub fn Session.accept(
     :release => :save(:release(@open_feed().seat))
     :listen => :save(:listen(@open_feed().seat))
     :knock => :save(:knock(@open_feed().seat))
-    :peek => :reply("SOFAR {@open_feed().peek(state)}\nOK")
+    :peek => :reply([:plain("SOFAR {@open_feed().peek(state)}"), :plain("OK")])
     :confirm(number) => {
       if number > @open_feed().delivered { fail Refusal.not_delivered }
       :save(:confirm(@open_feed().seat, number))
@@ -96,9 +100,26 @@ pub fn Session.accept(
 }
 
 // HELD goes with the reply and not through the feed, since it comes just once and isn't delivery.
-fn reply_to_call(state: State, seat: Seat) -> Text {
-  lines = state.held_replies(seat).map(((number, text)) => "\nHELD {number} {text}")
-  "OK{lines.join("")}"
+fn reply_to_call(state: State, seat: Seat) -> List<Line> {
+  [Line.plain("OK")] + state.held_replies(seat).map(number => Line.held(number))
+}
+
+// Returns none if what the line names is gone. Only the caller's own GOT or FORGET can do that, so
+// a newer connection of theirs has taken over.
+pub fn Session.text_of(self, state: State, line: Line) -> Text? {
+  claim if line is :held(number) and @feed is some(open) {
+    if state.message(open.seat.key, number) is some(message) and message.author == open.seat.side {
+      result == "HELD {number} {message.text}\n"
+    } else {
+      result is none
+    }
+  }
+
+  match line {
+    :plain(text) => "{text}\n"
+    :held(number) => "HELD {number} {try state.own_text((try @feed).seat, number)}\n"
+    :defined(short) => "DEFINED {short} {try state.expansion(@name, short)}\n"
+  }
 }
 
 fn Session.open_feed(self) -> Feed { @feed else fail Refusal.no_call }

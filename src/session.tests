@@ -288,9 +288,11 @@ fn Client.check_warnings(edit self, count: Int, call: Conversation) {
 fn Client.request(edit self, edit state: State, line: Str) -> Text {
   reply = {
     match @session.accept(state, protocol.parse(line), _ => true) {
-      :reply(text) => text
       :save(command) => commands.run(edit state, command)
-      :opened_call(_, text) => text
+      :reply(lines) | :opened_call(_, lines) => {
+        texts = lines.map(part => @session.text_of(state, part) else panic("a line is missing"))
+        "{texts.join("").trim_suffix("\n")}"
+      }
     }
   } catch reason {
     "ERR {reason.name}"

@@ -122,8 +122,8 @@ pub spec fn State.has_no_abbreviations(self, name: Str) -> Bool {
   every short: Text { @expansion(name, short) is none }
 }
 
-pub fn State.abbreviations_of(self, name: Str) -> List<(Text, Expansion)> {
-  @expansions.all().under(name).to_list().map(((key, expansion)) => (key.1, expansion))
+pub fn State.short_forms_of(self, name: Str) -> List<Text> {
+  @expansions.all().under(name).keys().map(key => key.1)
 }
 
 pub spec fn State.can_define(self, name: Str, short: Str) -> Bool {
@@ -250,36 +250,39 @@ pub fn State.message_after(self, key: CallKey, number: Size) -> (Size, Message)?
   @first_message_between(key, number, @call(key).last_deliverable())
 }
 
-// Returns a side's own replies that are waiting for the other side's turn to end.
-pub fn State.held_replies(self, seat: Seat) -> List<(Size, MessageText)> {
+// Returns the numbers of a side's own replies that are waiting for the other side's turn to end.
+pub fn State.held_replies(self, seat: Seat) -> List<Size> {
   spec saved = @call(seat.key)
-  claim every reply in result {
-    reply.0 > saved.last_deliverable()
-      and @message(seat.key, reply.0) == Message { author: seat.side, text: reply.1 }
+  claim every number in result {
+    number > saved.last_deliverable() and @message(seat.key, number)?.author == seat.side
   }
 
   // None is left out, and they're in order.
   claim every number in saved.last_deliverable() + 1..=saved.last_number {
-    if @message(seat.key, number)?.author == seat.side { result.any(reply => reply.0 == number) }
+    if @message(seat.key, number)?.author == seat.side { result.any(reply => reply == number) }
   }
 
-  claim every i in 1..result.size { result[i - 1].0 < result[i].0 }
+  claim every i in 1..result.size { result[i - 1] < result[i] }
 
   call = @call(seat.key)
-  var replies = List<(Size, MessageText)>(), done = call.last_deliverable()
+  var replies = List<Size>(), done = call.last_deliverable()
   while @first_message_between(seat.key, done, call.last_number) is some((number, message)) {
-    invariant every reply in replies { reply.0 <= done }
+    invariant every reply in replies { reply <= done }
     invariant every earlier in saved.last_deliverable() + 1..=done {
-      if @message(seat.key, earlier)?.author == seat.side {
-        replies.any(reply => reply.0 == earlier)
-      }
+      if @message(seat.key, earlier)?.author == seat.side { replies.any(reply => reply == earlier) }
     }
 
-    if message.author == seat.side { replies.push((number, message.text)) }
+    if message.author == seat.side { replies.push(number) }
     done = number
   }
 
   replies
+}
+
+// Returns the text of the message with this number, if it's that side's own.
+pub fn State.own_text(self, seat: Seat, number: Size) -> MessageText? {
+  message = try @messages.get(message_key(seat.key, number))
+  if message.author == seat.side { message.text } else { none }
 }
 
 // Returns the first text that a holder's turn keeps from them: a reply, or else the other's draft.

@@ -9,7 +9,7 @@ import ./commands
 import ./presence { Permit, Presence, Ticket }
 import ./protocol
 import ./refusal { Refusal }
-import ./session { Session }
+import ./session { Line, Session }
 import ./state { database }
 
 const min_token_size = 16
@@ -34,6 +34,7 @@ pub fn handle_connection(edit connection: listener.Connection, tokens: config.To
   claim before Session.welcome(welcomed, _) { has_signed_in_as(welcomed.name) }
   claim before Session.view(reader, _, _) { has_signed_in_as(reader.name) }
   claim before Session.accept(asker, _, _, _) { has_signed_in_as(asker.name) }
+  claim before Session.text_of(asker, _, _) { has_signed_in_as(asker.name) }
   claim before commands.run(_, command) {
     any auth_throttle.verify_token_text(_, _, _) returned answer {
       answer is :valid(caller) and command.is_from(caller)
@@ -111,10 +112,14 @@ fn answer_input(
     permit = Presence.begin_request(ticket.name, ticket.id) else return
     line = take_line(edit connection) else return
     reply = respond(edit session, permit, line, tokens) catch Refusal(reason) {
-      "ERR {reason.name}"
+      [:plain("ERR {reason.name}")]
     }
 
-    connection.send("{reply}\n")
+    for part in reply {
+      text = session.text_of(database.state(), part) else return
+      connection.send(text)
+    }
+
     if not protocol.is_peek(line) { return }
     connection.mark_idle()
   }
@@ -161,20 +166,29 @@ fn check_token(socket: net.Conn, token: Str, tokens: config.Tokens) -> auth_thro
 }
 
 // The permit ends with this call, so a client that's slow to read its reply holds nobody up.
-fn respond(edit session: Session, take permit: Permit, line: [u8], tokens: config.Tokens) -> Text {
+fn respond(
+  edit session: Session,
+  take permit: Permit,
+  line: [u8],
+  tokens: config.Tokens,
+) -> List<Line> {
   claim before commands.run(_, command) { command.is_from(old session.name) }
 
   match session.accept(database.state(), protocol.parse(line), name => tokens.has(name)) {
-    :reply(text) => text
+    :reply(lines) => lines
     :opened_call(partner, reply) => {
       Presence.open_call(permit.name, permit.id, partner)
       reply
     }
-    :save(command) => database.change(rules.no_caller(), (state, tx) => {
-      // GOT is how room is made, and held replies can't be confirmed until they're freed.
-      if command is :confirm(_, _) | :release(_) | :listen(_) { tx.allow_when_full() }
-      commands.run(edit state, command)
-    })
+    :save(command) => {
+      reply = database.change(rules.no_caller(), (state, tx) => {
+        // GOT is how room is made, and held replies can't be confirmed until they're freed.
+        if command is :confirm(_, _) | :release(_) | :listen(_) { tx.allow_when_full() }
+        commands.run(edit state, command)
+      })
+
+      [:plain(reply)]
+    }
   }
 }
 
