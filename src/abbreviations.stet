@@ -41,6 +41,9 @@ pub fn expand_last_word(edit draft: Text, edit settled: Size, look_up: fn(Str) -
   claim draft.bytes[..old settled] == (old draft).bytes[..old settled]
   claim (old draft).bytes[old settled..].ends_with(draft.bytes[settled..])
 
+  spec word_start = (old draft).size - units.last_word(old draft).size
+  claim draft.bytes.starts_with((old draft).bytes[..word_start])
+
   (_, short, closing) = split_marks(units.last_word(draft))
   start = draft.size - closing.size - short.size
   if start < settled { return }
@@ -53,6 +56,8 @@ pub fn expand_last_word(edit draft: Text, edit settled: Size, look_up: fn(Str) -
 
 // Only these marks may stand around an abbreviation, so "u" is left alone in "u-turn" and "@u".
 fn split_marks(word: Str) -> (Str, Str, Str) {
+  claim result.0.size + result.1.size + result.2.size == word.size
+
   (opening, rest) = split_opening(word)
   (_, tail) =
     unicode.split_suffix_where(rest, c => marks.can_follow_word(c) or marks.is_modifier(c))

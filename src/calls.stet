@@ -125,12 +125,22 @@ pub data Drafts { first: Draft = Draft {}, second: Draft = Draft {} }
 
 pub fn Call.drafts(self) -> Drafts { Drafts { first: @draft(:first), second: @draft(:second) } }
 
-pub fn Call.set_drafts(edit self, drafts: Drafts) {
-  @set_draft(:first, drafts.first)
-  @set_draft(:second, drafts.second)
+pub fn Call.with_drafts(self, drafts: Drafts) -> Call {
+  Call {
+    ..self,
+    first: Party { ..@first, draft: drafts.first.text, settled: drafts.first.settled },
+    second: Party { ..@second, draft: drafts.second.text, settled: drafts.second.settled },
+  }
 }
 
 // ## The turn
+
+// Whether the turn, any knock and the numbering are all as they were.
+pub spec fn keeps_turn(before: Call, after: Call) -> Bool {
+  after.hold == before.hold
+    and after.last_knock == before.last_knock
+    and after.last_number == before.last_number
+}
 
 pub fn Call.turn(self, side: Side) -> Turn {
   hold = @hold else return :open

@@ -2,7 +2,7 @@
 import server/saved_state
 import server/store
 import ./abbreviations { Expansion, Short, max_abbreviations }
-import ./calls { Call, CallKey, Drafts, Seat, Side, Turn, respects_other }
+import ./calls { Call, CallKey, Drafts, Seat, Side, Turn, keeps_turn, respects_other }
 import ./drafts { Draft, MessageText }
 import ./preferences { Mode, Pace, Preferences }
 import ./refusal { Refusal }
@@ -141,9 +141,8 @@ pub fn State.forget(edit self, name: Str, short: Short) { @expansions.remove((na
 // ## Calls
 
 pub fn State.call(self, key: CallKey) -> Call {
-  var call = @calls.get(key) else Call()
-  if @drafts.get(key) is some(drafts) { call.set_drafts(drafts) }
-  call
+  call = @calls.get(key) else Call()
+  call.with_drafts(@drafts.get(key) else call.drafts())
 }
 
 pub fn State.draft(self, seat: Seat) -> Draft { @call(seat.key).draft(seat.side) }
@@ -161,6 +160,10 @@ pub fn State.callers_of(self, name: Str) -> List<Text> {
   keys.map(key => if key.0 == name { key.1 } else { key.0 })
 }
 
+spec fn State.changes_only_call(self, before: State, key: CallKey) -> Bool {
+  every other: CallKey { other == key or @call(other) == before.call(other) }
+}
+
 fn State.change_call<T: Owned>(edit self, key: CallKey, change: fn(edit Call) -> T) -> T {
   var call = @call(key)
   outcome = change(edit call)
@@ -171,17 +174,16 @@ fn State.change_call<T: Owned>(edit self, key: CallKey, change: fn(edit Call) ->
 fn State.save_call(edit self, key: CallKey, call: Call) {
   // The call reads back whole, and no other changes.
   claim @call(key) == call
-  claim every other: CallKey { other == key or @call(other) == (old self).call(other) }
+  claim @changes_only_call(old self, key)
 
   drafts = call.drafts()
   if drafts != (@drafts.get(key) else Drafts {}) { @drafts.put(key, drafts) }
-
-  var rest = call
-  rest.set_drafts(Drafts {})
-  @calls.put(key, rest)
+  @calls.put(key, call.with_drafts(Drafts {}))
 }
 
 pub fn State.set_draft(edit self, seat: Seat, draft: Draft) {
+  claim keeps_turn((old self).call(seat.key), @call(seat.key))
+
   @change_call(seat.key, call => call.set_draft(seat.side, draft))
 }
 
@@ -325,7 +327,8 @@ fn State.first_message_between(self, key: CallKey, number: Size, last: Size) -> 
 // Records that a side has the messages up to `number`, and forgets those that both sides have.
 pub fn State.confirm(edit self, seat: Seat, number: Size) {
   claim @calls.differs_only_at(old @calls, seat.key)
-  claim @drafts.differs_only_at(old @drafts, seat.key)
+  claim @changes_only_call(old self, seat.key)
+  claim keeps_turn((old self).call(seat.key), @call(seat.key))
   claim respects_other((old self).call(seat.key), @call(seat.key), seat.side)
   claim @draft(seat) == (old self).draft(seat)
   claim @confirmed(seat) == max(number, (old self).confirmed(seat))

@@ -28,6 +28,8 @@ fn is_among(c: Char, set: Str) -> Bool { set.chars.any(member => member == c) }
 
 // Returns what follows the last character that ends a word.
 pub fn last_word(text: Str) -> Str {
+  claim text.ends_with(result)
+
   for at in reverse 0..text.size {
     if not text.is_boundary(at) { continue }
     if text.decode_char(at) is some((c, size)) and ends_word(text[..at], c) {
