@@ -6,25 +6,23 @@ import unicode
 import ./marks
 import ./preferences { Mode }
 
-// Chinese and Japanese put no space after their punctuation.
-const unspaced_stops = "。．｡！？"
-const unspaced_pauses = "，、､；："
-
 // These end in a full stop, but seldom end a sentence.
 const short_forms: List<Text> = ["mr.", "mrs.", "ms.", "dr.", "prof.", "st.", "vs.", "e.g.", "i.e."]
 
-// Whether `c` finishes the word that `before` ends in.
+// Whether `c` finishes the word that `before` ends in. Chinese and Japanese put no space after
+// their punctuation.
 pub fn ends_word(before: Str, c: Char) -> Bool {
-  marks.is_space(c) or is_unspaced_stop(before, c) or is_among(c, unspaced_pauses)
+  marks.is_space(c) or is_unspaced_stop(before, c) or c is '，' | '、' | '､' | '；' | '：'
 }
 
 // After a digit, ． may be a decimal point, so like "." it ends nothing until a space follows.
 fn is_unspaced_stop(before: Str, c: Char) -> Bool {
-  if c == '．' and split_last(before) is some((_, '0'..='9' | '０'..='９')) { return false }
-  is_among(c, unspaced_stops)
-}
+  if c == '．' {
+    return split_last(before) is not some((_, '0'..='9' | '０'..='９'))
+  }
 
-fn is_among(c: Char, set: Str) -> Bool { set.chars.any(member => member == c) }
+  c is '。' | '｡' | '！' | '？'
+}
 
 // Returns what follows the last character that ends a word.
 pub fn last_word(text: Str) -> Str {
