@@ -71,7 +71,10 @@ pub fn holder_is_not_interrupted(
 
   spec is_quiet = is_other and command is not :edit_draft(_, _) | :send(_)
   prove if is_quiet { state.call(key).last_number == was.last_number }
-  prove if is_quiet { state.call(key).party(side.other()).draft == was.party(side.other()).draft }
+  prove if is_quiet {
+    state.call(key).party(side.other()).draft == was.party(side.other()).draft
+  }
+
   prove every number: Int {
     if is_quiet and number > was.last_deliverable() {
       state.message(key, number) == (old state).message(key, number)
