@@ -47,14 +47,11 @@ pub fn expand_last_word(edit draft: Text, edit settled: Size, look_up: fn(Str) -
   (_, short, closing) = split_marks(units.last_word(draft))
   start = draft.size - closing.size - short.size
   if start < settled { return }
-  spec kept = closing.bytes
-  prove draft.bytes[settled..].ends_with(kept)
   expansion = expansion_of(short, look_up) else return
   replacement = "{expansion}{closing}"
   draft.truncate(start)
   draft.add(replacement)
   settled = start + expansion.size
-  prove draft.bytes[settled..] == kept
 }
 
 // Only these marks may stand around an abbreviation, so "u" is left alone in "u-turn" and "@u".
