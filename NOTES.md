@@ -1,9 +1,8 @@
 # Notes
 
 ## Open questions
-- Should `PEEK` show the other person's draft to someone who holds the turn? Its ticket doesn't mention
-  the holder, and rules 4 and 11 keep that draft from them, so for now their `SOFAR` is empty. With
-  `AUTOHOLD on`, that's from their first key. Showing it would need an exception to both rules.
+- Should a capital be kept off other units than `µ`? With `DEFINE mil mg`, `50 Mil` becomes `50 Mg`,
+  as the rule for capitals says.
 
 ## Rules that must always hold
 1. Once everything is delivered, we both have the same text in the same order, whatever our modes.
@@ -15,7 +14,7 @@
    they can cause is `KNOCKED` and `CHANGED`, which have no text.
 5. I'm never timed out while I compose, however long I take.
 6. A reply that the relay accepted is never lost, even if it's held, a link drops or the relay
-   crashes.
+   crashes. That doesn't cover a saved file whose end is then cut off (README.md).
 7. Text comes in the units that I chose, and no faster than my pace, except in the answer to my `PEEK`.
 8. Nobody outside my call gets or changes its text, and nobody else changes my settings or my
    abbreviations.
@@ -47,14 +46,14 @@
 - A knock rings as a message would. So it doesn't ring again for someone who has already rung, and it
   waits while the holder has the turn in another call that's open.
 - A word ends at a space, or at Chinese or Japanese punctuation. A sentence ends at a space after `…`
-  or any language's `.`, `!` or `?`, with or without closing quotes and brackets, or straight after
-  `。`, `！` or `？`. `SEND` finishes both.
+  or any language's `.`, `!` or `?` but the Greek question mark, with or without closing quotes and
+  brackets, or straight after `。`, `！` or `？`. `SEND` finishes both.
 - `．` (U+FF0E) and `｡` (U+FF61) act as `。` does, and `､` (U+FF64) as `、` does, for words, sentences and
   abbreviations. So `DEFINE` refuses them in a short form, and one that was saved earlier is no longer
   expanded. But straight after a digit (0 to 9, or ０ to ９), `．` acts as `.` does, so `１．５` is never
   split.
 - "Mr.", "Mrs.", "Ms.", "Dr.", "Prof.", "St.", "vs.", "e.g." and "i.e." don't end a sentence, in
-  upper or lower case.
+  upper or lower case, if they're a whole word apart from quotes and brackets.
 - In text, a blank braille cell (U+2800) counts wherever a space does. So `DEFINE` refuses one in a
   short form, and trims them from the ends of an expansion. It's delivered unchanged, and doesn't
   separate the parts of a command.

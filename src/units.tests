@@ -36,6 +36,14 @@ test marked {
   "သွားမယ်။ ဟ", :sentences                    => "သွားမယ်။ |"
 }
 
+test "the limits that README.md gives for words and sentences" {
+  expect marked("Πού είσαι{each("\u{37e}", ";")} ", :sentences) == ""
+  before = each("GP—", "Mr./", "Hi,", "Well...")
+  expect marked("{before}Dr. Lee", :sentences) == "{before}Dr. |"
+  expect marked("I have MS. ", :sentences) == ""
+  expect marked("ฉันเจ็บหน้าอก ", :words) == "ฉันเจ็บหน้าอก |"
+}
+
 test start_of {
   "I want tea", 9, :words     => 7
   "I want tea", 7, :words     => 7
