@@ -162,6 +162,7 @@ fn without_last_word(draft: MessageText) -> MessageText {
   if words.is_empty() { return "" }
   unit = words[units.start_of(draft, words.size - 1, :words)..]
   (_, word) = unicode.split_prefix_where(unit, is_spacing)
+  prove word.size > 0  // The unit ends in something that isn't spacing.
   "{draft[..unicode.grapheme_start(draft, words.size - word.size)]}"
 }
 
