@@ -1213,6 +1213,43 @@ test "apart from its answer, both get the same lines with a peek before every co
   expect play_bursts(pace, "PEEK\n").map(output => without_peeks(output)) == play_bursts(pace, "")
 }
 
+// Ann sends three messages. In one write, Bo then opens the call, gives `extra` and confirms the
+// second. Returns what he gets once the call has opened.
+fn confirm_early_after(extra: [u8]) -> Text {
+  start_call("words")
+  _ = send("ann", "TYPE a\nSEND\nTYPE b\nSEND\nTYPE c\nSEND")
+  _ = receive("bo")
+  lines = exchange("bo", concat(["CALL ann\n", extra, "GOT 2\n"]))
+  expect lines[..4] == ["OK", "DRAFT ", "TURN open", "PARTNER here"]
+  lines[4..].join("\n")
+}
+
+test "a peek lets no more of a backlog through, however it's spelled and even if it's refused" {
+  with_server(() => {
+    (peek, answer) = each(
+      ("", ""),
+      ("PEEK\n", "SOFAR \nOK\n"),
+      ("peek\n", "SOFAR \nOK\n"),
+      ("PEEK 1\n", "ERR bad_argument\n"),
+    )
+
+    expect confirm_early_after(peek)
+      == "TEXT a\nEND 1\n{answer}ERR not_delivered\nTEXT b\nEND 2\nTEXT c\nEND 3"
+  })
+}
+
+test "a line with a broken character is a peek only if its first word is PEEK" {
+  with_server(() => {
+    expect confirm_early_after(concat(["PEEK ", "é".bytes[..1], "\n"]))
+      == "TEXT a\nEND 1\nERR bad_argument\nERR not_delivered\nTEXT b\nEND 2\nTEXT c\nEND 3"
+  })
+
+  with_server(() => {
+    expect confirm_early_after(concat(["PEEK", "é".bytes[..1], "\n"]))
+      == "TEXT a\nEND 1\nERR bad_argument\nTEXT b\nEND 2\nOK\nTEXT c\nEND 3"
+  })
+}
+
 test "a peek is answered even if the line behind it is unfinished or too long, and text keeps coming" {
   with_server(() => {
     start_call("sentences")
@@ -1286,6 +1323,22 @@ test "a short form's capital doesn't change a dose" {
   })
 }
 
+test "no unit but µ is spared a short form's capital, as README.md says" {
+  with_server(() => {
+    start_call("words")
+    _ = send("ann", "DEFINE mil mg")
+    expect draft_from("50 Mil ") == "50 Mg " and draft_from("50 mil ") == "50 mg "
+  })
+}
+
+test "a short form's capital passes an opening quote, but not an apostrophe or a brace" {
+  with_server(() => {
+    start_call("words")
+    _ = send("ann", "DEFINE tw ’twas\nDEFINE nm \{name}\nDEFINE ys “yes”")
+    expect draft_from("Tw Nm Ys ") == "’twas \{name} “Yes” "
+  })
+}
+
 test "a short form's capital is neither lost nor taken for another letter's" {
   with_server(() => {
     _ = join("ann", "bo")
@@ -1297,6 +1350,15 @@ test "a short form's capital is neither lost nor taken for another letter's" {
     expect draft_from("İy ") == "İyiyim " and draft_from("Iy ") == "Iyiyim "
     expect draft_from("Μπ ") == "Μπορώ "
     expect draft_from("Işk ") == "Işk "
+  })
+}
+
+test "a short form can't have a half-width stop or pause, but can have a full-width point" {
+  with_server(() => {
+    start_call("words")
+    expect send("ann", "DEFINE a｡b x\nDEFINE a､b x\nDEFINE １．５ 一錠半")
+      == ["ERR bad_argument", "ERR bad_argument", "OK"]
+    expect draft_from("１．５ ") == "一錠半 "
   })
 }
 
@@ -1349,6 +1411,17 @@ test "verbatim text is sent as it was given, even after a crash, and the next dr
     _ = join("ann", "bo")
     expect spoken(send("ann", "SEND")) == ["SAID 1 I have ms"]
     expect spoken(send("ann", "TYPE ms\nSEND")) == ["SAID 2 my sister"]
+  })
+}
+
+test "verbatim text stays settled through the other person's edits and turn, and a crash" {
+  with_server(() => {
+    start_call("words")
+    _ = send("bo", "DEFINE ms my sister\nVERBATIM I have ms")
+    _ = send("ann", "TYPE Oh\nHOLD\nRELEASE")
+    crash()
+    _ = join("bo", "ann")
+    expect send("bo", "SEND") == ["OK", "DRAFT ", "SAID 2 I have ms"]
   })
 }
 
@@ -1460,6 +1533,17 @@ test "a caller is told once of each other person who writes to them, until they'
     _ = send("tablet", "CALL ann")
     _ = send("tablet", "GOT 1")
     expect sign_in("phone", "bo") == ["WELCOME words 0 bo"]
+  })
+}
+
+test "after a crash, drafts and messages ring once for each caller, in the order of their names" {
+  with_server(() => {
+    start_call("words")
+    _ = join("cy", "ann")
+    _ = send("cy", "TYPE Hi\nSEND\nTYPE More")
+    _ = send("bo", "TYPE x")
+    crash()
+    expect sign_in("ann", "ann") == ["WELCOME words 0 ann", "RING bo", "RING cy"]
   })
 }
 
@@ -1728,6 +1812,7 @@ test "on a full disk, a change that needs room ends the connection" {
       "SEND",
       "TYPE x",
       "VERBATIM x",
+      "BACK 0",
       "MODE keys",
       "PACE 9",
       "AUTOHOLD on",
