@@ -766,12 +766,28 @@ test "LISTEN works on a full disk, so that the held replies can be read and conf
   })
 }
 
+// Gives a command that changes nothing, far more often than a full disk's reserve could save it.
+fn repeat_without_writing(connection: Str, line: Str) {
+  // Each of the call's rows has Ann's name in its key, so this sees a write however small it is.
+  writes = scenarios.count_writes_containing("ann")
+  expect writes > 0
+
+  due = "OK\n".repeat(20_000)
+  replies = scenarios.write_bytes_until(connection, "{line}\n".repeat(20_000), 5m, sofar => {
+    sofar.is_closed() or sofar.bytes().size >= due.size
+  })
+
+  expect replies.bytes() == due
+  expect scenarios.count_writes_containing("ann") == writes
+}
+
 test "a holder who repeats LISTEN on a full disk doesn't use up the room to end their turn" {
+  set_time_limit(120s)
   with_server(() => {
     start_call("words")
     _ = send("ann", "HOLD\nTYPE {"x".repeat(4_096)}")
     fill_disk()
-    expect write_bytes("ann", "LISTEN\n".repeat(500), 30s).bytes() == "OK\n".repeat(500)
+    repeat_without_writing("ann", "LISTEN")
     expect send("ann", "RELEASE") == ["OK", "TURN open"]
   })
 }
@@ -1696,14 +1712,14 @@ test "however a call stands, the commands that work on a full disk write nobody'
 }
 
 test "a client that repeats RELEASE or GOT on a full disk doesn't use up the room to end a turn" {
+  set_time_limit(120s)
   with_server(() => {
     start_call("words")
     _ = send("ann", "HOLD")
     _ = send("bo", "TYPE Milk?\nSEND\nTYPE {"x".repeat(4_096)}")
     fill_disk()
-    replies = write_bytes("bo", each("RELEASE\n", "GOT 0\n").repeat(500), 30s)
-    expect replies.bytes() == "OK\n".repeat(500)
-    expect spoken(send("ann", "RELEASE")) == ["TEXT Milk?", "END 2"]
+    repeat_without_writing("bo", each("RELEASE", "GOT 0"))
+    expect send("ann", "RELEASE") == ["OK", "TURN open", "PARTNER typing", "TEXT Milk?", "END 2"]
   })
 }
 
