@@ -33,6 +33,8 @@ pub fn Seat.name(self) -> Str {
   if @side is :first { @key.0 } else { @key.1 }
 }
 
+pub spec fn Seat.opposite(self) -> Seat { Seat { key: @key, side: @side.other() } }
+
 // Two people who call each other are on opposite sides of one call, and nobody else is in it.
 pub proof fn a_call_has_just_two_people(name: Str, partner: Str, other: Str, their_partner: Str) {
   require name != partner
@@ -44,12 +46,22 @@ pub proof fn a_call_has_just_two_people(name: Str, partner: Str, other: Str, the
     == (other == partner and their_partner == name)
 }
 
-pub data Party {
-  draft: MessageText = "",
-  settled: Size = 0,    // how many bytes of the draft are settled
-  last_sent: Size = 0,  // the number of this side's latest message
-  confirmed: Size = 0,  // This side has every message up to this number.
-} where settled <= draft.size
+// What the two sides are composing. It's saved apart from their `Call`.
+pub data Drafts { first: Draft = Draft {}, second: Draft = Draft {} }
+
+pub fn Drafts.on(self, side: Side) -> edit Draft {
+  if side is :first { @first } else { @second }
+}
+
+// Whether the other side has a draft.
+pub fn Drafts.has_news_for(self, side: Side) -> Bool { not @on(side.other()).text.is_empty() }
+
+pub type Party {
+  old_text: MessageText = "",  // See "Drafts in old rows", below.
+  old_settled: Size = 0,
+  pub readonly last_sent: Size = 0,  // the number of this side's latest message
+  pub readonly confirmed: Size = 0,  // This side has every message up to this number.
+} where old_settled <= old_text.size
 
 // Taking the turn reserves the next number for the holder's message. A reply is saved like any
 // other message, but gets a later number, and readers stop at the reserved one until the turn ends,
@@ -96,7 +108,7 @@ pub spec fn respects_other(before: Call, after: Call, side: Side) -> Bool {
   other = side.other()
   had_turn = before.turn(other) is :yours
 
-  // It doesn't touch the other person's words.
+  // It doesn't change what the other person has sent or confirmed.
   after.party(other) == before.party(other)
     // It doesn't end their turn, or let a reply through during it.
     and (not had_turn or after.turn(other) is :yours)
@@ -107,30 +119,6 @@ pub spec fn respects_other(before: Call, after: Call, side: Side) -> Bool {
     and after.last_deliverable() >= before.last_deliverable()
     // It doesn't repeat or take back a knock that stands.
     and (before.knock_for(other) is none or after.knock_for(other) == before.knock_for(other))
-}
-
-pub fn Call.draft(self, side: Side) -> Draft {
-  Draft { text: @party(side).draft, settled: @party(side).settled }
-}
-
-pub fn Call.set_draft(edit self, side: Side, draft: Draft) {
-  claim @draft(side) == draft
-  claim respects_other(old self, self, side)
-
-  edit party = @party_to_edit(side)
-  party = Party { ..party, draft: draft.text, settled: draft.settled }
-}
-
-pub data Drafts { first: Draft = Draft {}, second: Draft = Draft {} }
-
-pub fn Call.drafts(self) -> Drafts { Drafts { first: @draft(:first), second: @draft(:second) } }
-
-pub fn Call.with_drafts(self, drafts: Drafts) -> Call {
-  Call {
-    ..self,
-    first: Party { ..@first, draft: drafts.first.text, settled: drafts.first.settled },
-    second: Party { ..@second, draft: drafts.second.text, settled: drafts.second.settled },
-  }
 }
 
 // ## The turn
@@ -234,10 +222,9 @@ pub fn Call.last_deliverable(self) -> Size {
 
 pub fn Call.has_held_replies(self) -> Bool { @hold is some(hold) and hold.number < @last_number }
 
-// Empties a side's draft, and returns the number of the message that it becomes. That ends their
-// turn, or their wait for it.
+// Returns the number of a side's new message. Sending it ends their turn, or their wait for it.
 pub fn Call.send(edit self, side: Side) -> Size {
-  claim @turn(side) is :open | :wait and @draft(side) == Draft {}
+  claim @turn(side) is :open | :wait
   claim @party(side).last_sent == result
   claim @party(side).confirmed == (old self).party(side).confirmed
   claim respects_other(old self, self, side)
@@ -260,7 +247,6 @@ pub fn Call.send(edit self, side: Side) -> Size {
     @last_number
   }
 
-  @set_draft(side, Draft {})
   @party_to_edit(side).last_sent = number
   @release(side)
   number
@@ -269,7 +255,7 @@ pub fn Call.send(edit self, side: Side) -> Size {
 pub fn Call.confirm(edit self, side: Side, number: Size) {
   require number <= @last_deliverable()
   claim @party(side).confirmed == max(number, (old self).party(side).confirmed)
-  claim @draft(side) == (old self).draft(side) and @turn(side) == (old self).turn(side)
+  claim @turn(side) == (old self).turn(side)
   claim respects_other(old self, self, side)
 
   @party_to_edit(side).confirmed = max(@party(side).confirmed, number)
@@ -278,12 +264,31 @@ pub fn Call.confirm(edit self, side: Side, number: Size) {
 // Nobody needs the messages up to this number any more.
 pub fn Call.confirmed_by_both(self) -> Size { min(@first.confirmed, @second.confirmed) }
 
-// Whether the other side is composing, is knocking, or has sent something that this side hasn't
+// Whether the other side has the turn, is knocking, or has sent something that this side hasn't
 // confirmed.
 pub fn Call.has_news_for(self, side: Side) -> Bool {
-  other = @party(side.other())
-  not other.draft.is_empty()
-    or @turn(side.other()) is :yours
+  @turn(side.other()) is :yours
     or @knock_for(side) is not none
-    or other.last_sent > @party(side).confirmed
+    or @party(side.other()).last_sent > @party(side).confirmed
 }
+
+// ## Drafts in old rows
+//
+// Earlier relays had no table of drafts, and saved each in its writer's `Party`. Such a row is left
+// as it is until its call next changes, when its drafts move to their own table. Until then,
+// state.stet reads them from the row, and they ring through the row's index. No other code sees
+// them there, since `State.call` leaves them out.
+
+pub Party is store.Row { old_text as "draft", old_settled as "settled" }
+
+pub fn Call.old_drafts(self) -> Drafts {
+  Drafts { first: @first.old_draft(), second: @second.old_draft() }
+}
+
+pub fn Call.without_old_drafts(self) -> Call {
+  Call { ..self, first: @first.without_old_draft(), second: @second.without_old_draft() }
+}
+
+fn Party.old_draft(self) -> Draft { Draft { text: @old_text, settled: @old_settled } }
+
+fn Party.without_old_draft(self) -> Party { Party { ..self, old_text: "", old_settled: 0 } }

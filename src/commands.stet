@@ -60,6 +60,11 @@ pub fn run(edit state: State, command: Command) -> Text {
     }
   }
 
+  // No draft changes but the caller's own in this call.
+  claim every seat: Seat {
+    command.seat() == seat or state.draft(seat) == (old state).draft(seat)
+  }
+
   // A message is only ever added by SEND, or removed by GOT once both sides have it.
   claim every key: CallKey, number: Int {
     state.message(key, number) == (old state).message(key, number) or match command {
@@ -116,7 +121,9 @@ pub fn run(edit state: State, command: Command) -> Text {
     if edited_draft(old state, seat, change) returns draft {
       succeeds and state.draft(seat) == draft
     } else {
-      fails and state.call(seat.key) == (old state).call(seat.key)
+      fails
+        and state.call(seat.key) == (old state).call(seat.key)
+        and state.draft(seat) == (old state).draft(seat)
     }
   }
 

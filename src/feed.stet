@@ -64,7 +64,7 @@ spec fn Feed.comes_next(self, state: State, next: Next) -> Bool {
         and (message.author == @seat.side) == (next is :own_message(_, _))
     }
     :their_draft(text) => {
-      is_up_to_date and not has_turn and text == call.party(@seat.side.other()).draft
+      is_up_to_date and not has_turn and text == state.draft(@seat.opposite()).text
     }
     :held => is_up_to_date and has_turn
   }
@@ -81,7 +81,7 @@ pub fn Feed.view(self, state: State, is_partner_here: Bool) -> View {
 
   call = state.call(@seat.key)
   turn = call.turn(@seat.side)
-  their_draft = call.party(@seat.side.other()).draft
+  their_draft = state.partner_draft(@seat).text
   next: Next = match state.message_after(@seat.key, @delivered) {
     some((number, message)) if message.author == @seat.side => :own_message(number, message.text)
     some((number, message)) => :their_message(number, message.text)
@@ -93,7 +93,7 @@ pub fn Feed.view(self, state: State, is_partner_here: Bool) -> View {
   is_typing = turn is not :yours and not their_draft.is_empty()
   partner: Partner = if not is_partner_here { :away } else if is_typing { :typing } else { :here }
   View {
-    draft: call.party(@seat.side).draft,
+    draft: state.draft(@seat).text,
     turn,
     partner,
     next,
@@ -104,15 +104,13 @@ pub fn Feed.view(self, state: State, is_partner_here: Bool) -> View {
 
 // Returns the other person's whole draft, unless the reader's turn is keeping it from them.
 pub fn Feed.peek(self, state: State) -> Text {
-  spec opposite = Seat { key: @seat.key, side: @seat.side.other() }
   claim if state.turn(@seat) is :yours {
     result == ""
   } else {
-    result == state.draft(opposite).text
+    result == state.draft(@seat.opposite()).text
   }
 
-  call = state.call(@seat.key)
-  if call.turn(@seat.side) is :yours { "" } else { call.party(@seat.side.other()).draft }
+  if state.turn(@seat) is :yours { "" } else { state.partner_draft(@seat).text }
 }
 
 // Returns the lines that are due, as far as the end of one message. Only the other person's text is

@@ -72,7 +72,7 @@ pub fn holder_is_not_interrupted(
   spec is_quiet = is_other and command is not :edit_draft(_, _) | :send(_)
   prove if is_quiet { state.call(key).last_number == was.last_number }
   prove if is_quiet {
-    state.call(key).party(side.other()).draft == was.party(side.other()).draft
+    state.draft(reader.seat.opposite()) == (old state).draft(reader.seat.opposite())
   }
 
   prove every number: Int {

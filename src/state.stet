@@ -16,29 +16,27 @@ type MessageKey = (Text, Text, Int)
 
 fn message_key(key: CallKey, number: Int) -> MessageKey { (key.0, key.1, number) }
 
-// Finds the calls that have news for a person.
+// Between them, these two find the calls that have news for a person.
 data CallIndexes { ringing: store.Index<Text> }
+data DraftIndexes { ringing: store.Index<Text> }
 
 CallIndexes is store.Indexes<CallKey, Call> {
   fn add_keys(edit self, key: CallKey, call: Call) {
-    if call.has_news_for(:first) { @ringing.add(key.0) }
-    if call.has_news_for(:second) { @ringing.add(key.1) }
+    old_drafts = call.old_drafts()
+    if call.has_news_for(:first) or old_drafts.has_news_for(:first) { @ringing.add(key.0) }
+    if call.has_news_for(:second) or old_drafts.has_news_for(:second) { @ringing.add(key.1) }
   }
 }
 
-// A row of `calls` has no drafts, so this finds the rest of the news.
-data DraftIndexes { ringing: store.Index<Text> }
-
 DraftIndexes is store.Indexes<CallKey, Drafts> {
   fn add_keys(edit self, key: CallKey, drafts: Drafts) {
-    if not drafts.second.text.is_empty() { @ringing.add(key.0) }
-    if not drafts.first.text.is_empty() { @ringing.add(key.1) }
+    if drafts.has_news_for(:first) { @ringing.add(key.0) }
+    if drafts.has_news_for(:second) { @ringing.add(key.1) }
   }
 }
 
 // A change writes the whole of each row that it touches. So a call's drafts are kept apart from the
-// rest of it, which has to change many times within a full disk's reserve. Earlier relays kept them
-// in `calls`, where they stay until that call next changes.
+// rest of it, which has to change many times within a full disk's reserve.
 pub type State {
   preferences: store.Table<Text, Preferences> = store.Table(),
   expansions: store.Table<(Text, Text), Expansion> = store.Table(),  // by owner and short form
@@ -140,12 +138,21 @@ pub fn State.forget(edit self, name: Str, short: Short) { @expansions.remove((na
 
 // ## Calls
 
-pub fn State.call(self, key: CallKey) -> Call {
-  call = @calls.get(key) else Call()
-  call.with_drafts(@drafts.get(key) else call.drafts())
+pub fn State.call(self, key: CallKey) -> Call { @call_row(key).without_old_drafts() }
+
+fn State.drafts_in(self, key: CallKey) -> Drafts {
+  @drafts.get(key) else @call_row(key).old_drafts()
 }
 
-pub fn State.draft(self, seat: Seat) -> Draft { @call(seat.key).draft(seat.side) }
+fn State.call_row(self, key: CallKey) -> Call { @calls.get(key) else Call() }
+
+pub fn State.draft(self, seat: Seat) -> Draft { @drafts_in(seat.key).on(seat.side) }
+
+pub fn State.partner_draft(self, seat: Seat) -> Draft {
+  claim result == @draft(seat.opposite())
+
+  @drafts_in(seat.key).on(seat.side.other())
+}
 
 pub fn State.turn(self, seat: Seat) -> Turn { @call(seat.key).turn(seat.side) }
 
@@ -161,30 +168,34 @@ pub fn State.callers_of(self, name: Str) -> List<Text> {
 }
 
 spec fn State.changes_only_call(self, before: State, key: CallKey) -> Bool {
-  every other: CallKey { other == key or @call(other) == before.call(other) }
+  every other: CallKey {
+    other == key
+      or (@call(other) == before.call(other) and @drafts_in(other) == before.drafts_in(other))
+  }
 }
 
-fn State.change_call<T: Owned>(edit self, key: CallKey, change: fn(edit Call) -> T) -> T {
+fn State.change_call(edit self, key: CallKey, change: fn(edit Call)) {
   var call = @call(key)
-  outcome = change(edit call)
-  @save_call(key, call)
-  outcome
+  change(edit call)
+  @save_call(key, call, @drafts_in(key))
 }
 
-fn State.save_call(edit self, key: CallKey, call: Call) {
-  // The call reads back whole, and no other changes.
-  claim @call(key) == call
+fn State.save_call(edit self, key: CallKey, call: Call, drafts: Drafts) {
+  // Both read back whole, and no other call changes.
+  claim @call(key) == call.without_old_drafts() and @drafts_in(key) == drafts
   claim @changes_only_call(old self, key)
 
-  drafts = call.drafts()
   if drafts != (@drafts.get(key) else Drafts {}) { @drafts.put(key, drafts) }
-  @calls.put(key, call.with_drafts(Drafts {}))
+  @calls.put(key, call.without_old_drafts())
 }
 
 pub fn State.set_draft(edit self, seat: Seat, draft: Draft) {
-  claim keeps_turn((old self).call(seat.key), @call(seat.key))
+  claim @draft(seat) == draft and @draft(seat.opposite()) == (old self).draft(seat.opposite())
+  claim @call(seat.key) == (old self).call(seat.key)
 
-  @change_call(seat.key, call => call.set_draft(seat.side, draft))
+  var drafts = @drafts_in(seat.key)
+  drafts.on(seat.side) = draft
+  @save_call(seat.key, @call(seat.key), drafts)
 }
 
 pub fn State.ask_for_turn(edit self, seat: Seat) {
@@ -231,12 +242,16 @@ pub spec fn State.has_room(self, seat: Seat) -> Bool {
 // Saves `text` as a side's next message, in place of their draft.
 pub fn State.send(edit self, seat: Seat, text: MessageText) {
   claim fails == not (old self).has_room(seat)
+  claim if succeeds { @draft(seat) == Draft {} }
 
   // The holder has one more place, so that held replies can't crowd out the message they wait for.
   room = max_kept_messages + (if @turn(seat) is :yours { 1 } else { 0 })
   if @messages.count_under(seat.key) >= room { fail Refusal.full }
 
-  number = @change_call(seat.key, call => call.send(seat.side))
+  var call = @call(seat.key), drafts = @drafts_in(seat.key)
+  number = call.send(seat.side)
+  drafts.on(seat.side) = Draft {}
+  @save_call(seat.key, call, drafts)
   @messages.insert(message_key(seat.key, number), Message { author: seat.side, text })
 }
 
@@ -291,7 +306,7 @@ pub fn State.own_text(self, seat: Seat, number: Size) -> MessageText? {
 pub fn State.first_held_text(self, seat: Seat) -> MessageText {
   spec saved = @call(seat.key)
   claim if @has_no_messages(seat.key, saved.last_deliverable(), saved.last_number) {
-    result == saved.party(seat.side.other()).draft
+    result == @draft(seat.opposite()).text
   } else {
     any number in saved.last_deliverable() + 1..=saved.last_number {
       @message(seat.key, number)?.text == result
@@ -302,7 +317,7 @@ pub fn State.first_held_text(self, seat: Seat) -> MessageText {
   call = @call(seat.key)
   match @first_message_between(seat.key, call.last_deliverable(), call.last_number) {
     some((_, reply)) => reply.text
-    none => call.party(seat.side.other()).draft
+    none => @partner_draft(seat).text
   }
 }
 
@@ -330,7 +345,7 @@ pub fn State.confirm(edit self, seat: Seat, number: Size) {
   claim @changes_only_call(old self, seat.key)
   claim keeps_turn((old self).call(seat.key), @call(seat.key))
   claim respects_other((old self).call(seat.key), @call(seat.key), seat.side)
-  claim @draft(seat) == (old self).draft(seat)
+  claim @drafts_in(seat.key) == (old self).drafts_in(seat.key)
   claim @confirmed(seat) == max(number, (old self).confirmed(seat))
 
   // It removes just the messages that both sides have.

@@ -39,7 +39,7 @@ test "the store refuses to lose or to change a message that someone still needs"
 test "the store refuses a send that saves no message, or saves it where no reader would get it" {
   message = Message { author: bo.side, text: "ho" }
   expect is_allowed(state => state.send(bo, "ho"))
-  expect not is_allowed(state => { _ = state.change_call(bo.key, call => call.send(bo.side)) })
+  expect not is_allowed(state => state.change_call(bo.key, call => { _ = call.send(bo.side) }))
   expect not is_allowed(state => state.messages.put(message_key(bo.key, each(0, 2)), message))
   expect not is_allowed(state => {
     state.send(ann, "hi")
