@@ -6,6 +6,34 @@ import ./marks
 import ./preferences { Mode, Pace }
 import ./refusal { Refusal }
 
+// The first word of a command, which may be in upper or lower case.
+pub type Verb =
+  | mode
+  | pace
+  | autohold
+  | define
+  | forget
+  | list
+  | call
+  | type
+  | verbatim
+  | back
+  | backword
+  | clear
+  | send
+  | hold
+  | release
+  | listen
+  | knock
+  | peek
+  | got
+
+// A caller's line, cut at its first space. Its verb is known even if its argument is then refused.
+pub data Input {
+  verb: Verb?,     // none if the line isn't a command
+  argument: Str?,  // none if the line isn't UTF-8
+}
+
 pub type Request =
   | set_mode(Mode)
   | set_pace(Pace)
@@ -30,39 +58,41 @@ pub fn parse_hello(line: [u8]) -> Str? {
   if verb.equals_no_case_ascii("HELLO") { token } else { none }
 }
 
-pub fn parse(line: [u8]) -> Request {
-  (verb, rest) = (line.utf8() else fail Refusal.bad_argument).cut(' ')
-  argument = rest else ""
-  match verb.upper_ascii() {
-    "MODE" => :set_mode(Mode.from_name(argument.lower_ascii()) else fail Refusal.bad_argument)
-    "PACE" => :set_pace(parse_number(argument))
-    "AUTOHOLD" => if argument.is_blank() {
+pub fn split(line: [u8]) -> Input {
+  (word, rest) = line.cut(' ')
+  name = word.utf8() else return Input { verb: none, argument: none }
+  Input { verb: Verb.from_name(name.lower_ascii()), argument: (rest else "".bytes).utf8() }
+}
+
+pub fn Input.parse(self) -> Request {
+  argument = @argument else fail Refusal.bad_argument
+  verb = @verb else fail Refusal.unknown
+  match verb {
+    :mode => :set_mode(Mode.from_name(argument.lower_ascii()) else fail Refusal.bad_argument)
+    :pace => :set_pace(parse_number(argument))
+    :autohold => if argument.is_blank() {
       :show_autohold
     } else {
       :set_autohold(parse_switch(argument))
     }
-    "DEFINE" => parse_definition(parse_text(argument))
-    "FORGET" => :forget(parse_short(parse_text(argument)))
-    "LIST" => alone(:list_abbreviations, argument)
-    "CALL" => :call(parse_text(argument))
-    "TYPE" => :edit_draft(:add(parse_text(argument)))
-    "VERBATIM" => :edit_draft(:add_verbatim(parse_text(argument)))
-    "BACK" => :edit_draft(:back(if argument.is_blank() { 1 } else { parse_number(argument) }))
-    "BACKWORD" => alone(:edit_draft(:back_word), argument)
-    "CLEAR" => alone(:edit_draft(:clear), argument)
-    "SEND" => alone(:send, argument)
-    "HOLD" => alone(:hold, argument)
-    "RELEASE" => alone(:release, argument)
-    "LISTEN" => alone(:listen, argument)
-    "KNOCK" => alone(:knock, argument)
-    "PEEK" => alone(:peek, argument)
-    "GOT" => :confirm(parse_number(argument))
-    else => fail Refusal.unknown
+    :define => parse_definition(parse_text(argument))
+    :forget => :forget(parse_short(parse_text(argument)))
+    :list => alone(:list_abbreviations, argument)
+    :call => :call(parse_text(argument))
+    :type => :edit_draft(:add(parse_text(argument)))
+    :verbatim => :edit_draft(:add_verbatim(parse_text(argument)))
+    :back => :edit_draft(:back(if argument.is_blank() { 1 } else { parse_number(argument) }))
+    :backword => alone(:edit_draft(:back_word), argument)
+    :clear => alone(:edit_draft(:clear), argument)
+    :send => alone(:send, argument)
+    :hold => alone(:hold, argument)
+    :release => alone(:release, argument)
+    :listen => alone(:listen, argument)
+    :knock => alone(:knock, argument)
+    :peek => alone(:peek, argument)
+    :got => :confirm(parse_number(argument))
   }
 }
-
-// Whether the line's command is PEEK, even if it's refused.
-pub fn is_peek(line: [u8]) -> Bool { line.cut(' ').0.equals_no_case_ascii("PEEK") }
 
 fn alone(take request: Request, argument: Str) -> Request {
   if not argument.is_blank() { fail Refusal.bad_argument }

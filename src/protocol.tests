@@ -1,5 +1,12 @@
 import ./samples
 
+fn parse(line: [u8]) -> Request { split(line).parse() }
+
+test "a broken character is a bad argument, wherever it is and whatever the command" {
+  (before, after) = each(("", "TYPE a"), ("TYPE", " a"), ("TYPE a", ""), ("TYEP a", ""))
+  expect parse(concat([before, "é".bytes[..1], after])) fails :bad_argument
+}
+
 test "a command with the wrong argument is refused" {
   line = each(
     "SEND now",

@@ -287,7 +287,7 @@ fn Client.check_warnings(edit self, count: Int, call: Conversation) {
 
 fn Client.request(edit self, edit state: State, line: Str) -> Text {
   reply = {
-    match @session.accept(state, protocol.parse(line), _ => true) {
+    match @session.accept(state, protocol.split(line).parse(), _ => true) {
       :save(command) => commands.run(edit state, command)
       :reply(lines) | :opened_call(_, lines) => {
         texts = lines.map(part => @session.text_of(state, part) else panic("a line is missing"))

@@ -98,31 +98,45 @@ fn converse(
   }
 }
 
-// Answers the requests that have arrived, as far as the first that isn't a peek. Each return lets
-// one more message of a backlog through, so returning for a peek would change what a GOT behind it
-// finds.
+// Each pass of `converse` sends one more message of a backlog, and then answers one command. If a
+// peek used up a pass, the command behind it would come one message later, and a GOT could get a
+// different answer. A peek has to change nothing, so it shares a pass with the next command.
 fn answer_input(
   edit connection: listener.Connection,
   edit session: Session,
   ticket: Ticket,
   tokens: config.Tokens,
 ) {
-  loop {
-    // A connection that was replaced during a wait mustn't act on its late input.
-    permit = Presence.begin_request(ticket.name, ticket.id) else return
-    line = take_line(edit connection) else return
-    reply = respond(edit session, permit, line, tokens) catch Refusal(reason) {
-      [:plain("ERR {reason.name}")]
-    }
-
-    for part in reply {
-      text = session.text_of(database.state(), part) else return
-      connection.send(text)
-    }
-
-    if not protocol.is_peek(line) { return }
+  while answer_line(edit connection, edit session, ticket, tokens) is :answered(some(:peek)) {
     connection.mark_idle()
   }
+}
+
+type LineOutcome =
+  | answered(protocol.Verb?)  // with OK or ERR
+  | unfinished                // The rest of the line has yet to arrive.
+  | replaced                  // A newer connection has taken over, so this one's input is ignored.
+  | replaced_during_reply     // A newer connection has removed what the reply was to show.
+
+fn answer_line(
+  edit connection: listener.Connection,
+  edit session: Session,
+  ticket: Ticket,
+  tokens: config.Tokens,
+) -> LineOutcome {
+  permit = Presence.begin_request(ticket.name, ticket.id) else return :replaced
+  line = take_line(edit connection) else return :unfinished
+  input = protocol.split(line)
+  reply = respond(edit session, permit, input, tokens) catch Refusal(reason) {
+    [:plain("ERR {reason.name}")]
+  }
+
+  for part in reply {
+    text = session.text_of(database.state(), part) else return :replaced_during_reply
+    connection.send(text)
+  }
+
+  :answered(input.verb)
 }
 
 // Returns the next line if all of it has arrived. It never waits for the rest, since text has to
@@ -169,12 +183,12 @@ fn check_token(socket: net.Conn, token: Str, tokens: config.Tokens) -> auth_thro
 fn respond(
   edit session: Session,
   take permit: Permit,
-  line: [u8],
+  input: protocol.Input,
   tokens: config.Tokens,
 ) -> List<Line> {
   claim before commands.run(_, command) { command.is_from(old session.name) }
 
-  match session.accept(database.state(), protocol.parse(line), name => tokens.has(name)) {
+  match session.accept(database.state(), input.parse(), name => tokens.has(name)) {
     :reply(lines) => lines
     :opened_call(partner, reply) => {
       Presence.open_call(permit.name, permit.id, partner)
