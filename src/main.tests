@@ -3,62 +3,19 @@ import file_details
 import io
 import tasks
 import server/scenarios {
-  checkpoint, close, set_disk_fault, stored_rows, power_loss, send_sigterm, start, wait,
-  write_bytes,
+  checkpoint, close, power_loss, send_sigterm, start, stored_rows, wait, write_bytes,
+}
+import ./scenes/helpers {
+  confirm_each, crash, exchange, fill_disk, heard, join, receive, send, sign_in, spoken, start_call,
+  token, with_server,
 }
 
 with scenarios
-
-fn token(name: Str) -> Text { "{name}-0123456789abcdef" }
-
-fn with_server(files: [(Str, [u8])] = [], scene: fn()) {
-  tokens = "TOKENS=ann:{token("ann")},bo:{token("bo")},cy:{token("cy")}"
-  scenarios.run(main, settings: ["--listen", "127.0.0.1:8090", tokens], files: files, scene)
-}
 
 // Starts the relay on the files that an earlier one saved.
 fn with_saved_data(files: [(Str, [u8])], scene: fn()) {
   paths = files.map(((name, _)) => "data/{name}")
   with_server(files: List.filled_by(paths.size, i => (paths[i][..], files[i].1[..])), scene)
-}
-
-// Sends bytes on the named connection, which stays open, and returns the lines that come back.
-fn exchange(connection: Str, bytes: [u8]) -> List<Text> {
-  write_bytes(connection, bytes, 200ms).bytes().utf8_lossy().lines().map(line => "{line}")
-}
-
-fn send(connection: Str, line: Str) -> List<Text> { exchange(connection, "{line}\n") }
-
-fn receive(connection: Str) -> List<Text> { exchange(connection, "") }
-
-fn sign_in(connection: Str, name: Str) -> List<Text> { send(connection, "HELLO {token(name)}") }
-
-// Connects a caller, on a connection of the same name, and opens their call.
-fn join(name: Str, partner: Str) -> List<Text> {
-  _ = sign_in(name, name)
-  send(name, "CALL {partner}")
-}
-
-// Ann and Bo call each other, and Bo reads in the given mode.
-fn start_call(bo_mode: Str) {
-  _ = join("ann", "bo")
-  _ = join("bo", "ann")
-  _ = send("bo", "MODE {bo_mode}")
-  _ = receive("ann")
-}
-
-// Keeps the lines that carry the conversation's text.
-fn spoken(lines: List<Text>) -> List<Text> {
-  lines.filter(line => ["TEXT", "FIX", "END", "SAID"].any(verb => line.starts_with(verb)))
-}
-
-fn heard(connection: Str) -> List<Text> { spoken(receive(connection)) }
-
-// Kills the relay and starts it again, with nobody connected.
-fn crash() {
-  scenarios.kill()
-  start([])
-  for name in ["ann", "bo"] { close(name) }
 }
 
 // ## Signing in
@@ -410,42 +367,6 @@ test "a message is forgotten once both sides have confirmed it" {
   })
 }
 
-// Cy's definitions use up any room that the store's log already has.
-fn fill_disk() {
-  scenarios.main_host().edit_disk(disk => { disk.free_bytes = 0 })
-  for expansion in ["you".repeat(300), "you"] {
-    _ = sign_in("cy", "cy")
-    var reply: List<Text> = ["OK"]
-    while reply == ["OK"] { reply = send("cy", "DEFINE u {expansion}") }
-    expect reply == ["BYE down"]
-    close("cy")
-  }
-}
-
-test "messages can be read and confirmed when the disk is full, since that's how room is made" {
-  with_server(() => {
-    start_call("words")
-    _ = send("ann", "TYPE one\nSEND")
-    fill_disk()
-
-    expect send("bo", "GOT 1").last() == "OK"
-    expect send("ann", "GOT 1") == ["OK"]
-    expect stored_rows("messages").is_empty()
-  })
-}
-
-test "a key that can't be saved ends the connection, so later keys don't act on the wrong text" {
-  with_server(() => {
-    _ = join("ann", "bo")
-    _ = send("ann", "TYPE no")
-    set_disk_fault(:full)
-    expect send("ann", "TYPE x\nBACK") == ["BYE down"]
-    set_disk_fault(:ok)
-    close("ann")
-    expect join("ann", "bo").has("DRAFT no")
-  })
-}
-
 // ## The turn
 
 test "replies are held while someone has the turn, and follow their message" {
@@ -471,17 +392,6 @@ test "releasing the turn lets the replies through, and keeps the draft" {
     _ = send("bo", "TYPE tea?\nSEND")
     expect send("ann", "RELEASE") == ["OK", "TURN open", "TEXT tea?", "END 2"]
     expect spoken(send("ann", "SEND")) == ["SAID 3 um"]
-  })
-}
-
-test "a turn can end on a full disk, so that the held replies can be read and confirmed" {
-  with_server(() => {
-    start_call("words")
-    _ = send("ann", "HOLD")
-    _ = send("bo", "TYPE Milk?\nSEND")
-    fill_disk()
-    expect send("ann", "RELEASE") == ["OK", "TURN open", "TEXT Milk?", "END 2"]
-    for name in ["ann", "bo"] { expect send(name, "GOT 2").last() == "OK" }
   })
 }
 
@@ -755,43 +665,6 @@ test "whatever fails, LISTEN costs no turn, draft or reply, and frees no later r
   })
 }
 
-test "LISTEN works on a full disk, so that the held replies can be read and confirmed" {
-  with_server(() => {
-    start_call("words")
-    _ = send("ann", "HOLD")
-    _ = send("bo", "TYPE Milk?\nSEND")
-    fill_disk()
-    expect send("ann", "LISTEN") == ["OK", "TEXT Milk?", "END 2"]
-    for name in ["ann", "bo"] { expect send(name, "GOT 2").last() == "OK" }
-  })
-}
-
-// Gives a command that changes nothing, far more often than a full disk's reserve could save it.
-fn repeat_without_writing(connection: Str, line: Str) {
-  // Each of the call's rows has Ann's name in its key, so this sees a write however small it is.
-  writes = scenarios.count_writes_containing("ann")
-  expect writes > 0
-
-  due = "OK\n".repeat(20_000)
-  replies = scenarios.write_bytes_until(connection, "{line}\n".repeat(20_000), 5m, sofar => {
-    sofar.is_closed() or sofar.bytes().size >= due.size
-  })
-
-  expect replies.bytes() == due
-  expect scenarios.count_writes_containing("ann") == writes
-}
-
-test "a holder who repeats LISTEN on a full disk doesn't use up the room to end their turn" {
-  set_time_limit(120s)
-  with_server(() => {
-    start_call("words")
-    _ = send("ann", "HOLD\nTYPE {"x".repeat(4_096)}")
-    fill_disk()
-    repeat_without_writing("ann", "LISTEN")
-    expect send("ann", "RELEASE") == ["OK", "TURN open"]
-  })
-}
-
 // ## Knocking
 
 test "the holder hears one knock until they listen, and none from an earlier turn" {
@@ -876,18 +749,6 @@ test "a knock that races with LISTEN is either answered by it, or heard once" {
       simulate(only: [], () => tasks.all(() => send("ann", "LISTEN"), () => send("bo", "KNOCK")))
     is_standing = send("ann", "CALL bo").has("KNOCKED")
     expect ann == if is_standing { ["OK", "KNOCKED"] } else { ["OK"] }
-  })
-}
-
-test "on a full disk, a knock that stands can be repeated and answered, but a new one isn't saved" {
-  with_server(() => {
-    start_call("words")
-    _ = send("ann", "HOLD")
-    _ = send("bo", "KNOCK")
-    fill_disk()
-    expect send("bo", "KNOCK") == ["OK"]
-    expect send("ann", "LISTEN") == ["KNOCKED", "OK"]
-    expect send("bo", "KNOCK") == ["BYE down"]
   })
 }
 
@@ -1137,16 +998,6 @@ test "a peek shows only the open call's draft, even if its writer hasn't come ba
     expect send("cy", "PEEK") == ["SOFAR For Cy", "OK"]
     _ = send("cy", "CALL bo")
     expect send("cy", "PEEK") == ["SOFAR ", "OK"]
-  })
-}
-
-test "a peek shows the longest draft in one line, on a full disk" {
-  with_server(() => {
-    start_call("sentences")
-    draft = "é".repeat(2_048)
-    _ = send("ann", "TYPE {draft}")
-    fill_disk()
-    expect send("bo", "PEEK") == ["PARTNER typing", "SOFAR {draft}", "OK"]
   })
 }
 
@@ -1421,9 +1272,7 @@ test "verbatim text is sent as it was given, even after a crash, and the next dr
   with_server(() => {
     start_call_with_abbreviations()
     _ = send("ann", "VERBATIM I have ms")
-    scenarios.kill()
-    start([])
-    close("ann")
+    crash()
     _ = join("ann", "bo")
     expect spoken(send("ann", "SEND")) == ["SAID 1 I have ms"]
     expect spoken(send("ann", "TYPE ms\nSEND")) == ["SAID 2 my sister"]
@@ -1652,141 +1501,6 @@ test "whatever fails, a reply is either still a draft or held once, and an accep
   })
 }
 
-table Move | line: Str {
-  hold     | "HOLD"
-  release  | "RELEASE"
-  listen   | "LISTEN"
-  knock    | "KNOCK"
-  reply    | "TYPE hi\nSEND"
-}
-
-type Moves = List<(Bool, Move)> where it.size <= 8
-
-test "however a call stands when the disk fills, its two people can read and confirm all of it" (
-  moves: Moves,
-) {
-  with_server(() => {
-    start_call("words")
-    for (is_ann, move) in moves {
-      _ = send(if is_ann { "ann" } else { "bo" }, move.line)
-    }
-
-    fill_disk()
-
-    for name in ["ann", "bo"] { expect send(name, "RELEASE").has("OK") }
-    for (name, partner) in [("ann", "bo"), ("bo", "ann")] {
-      _ = receive(name)
-      ends = spoken(send(name, "CALL {partner}")).filter(line => not line.starts_with("TEXT"))
-      expect ends.size == moves.count(((_, move)) => move is :reply)
-      for line in ends {
-        expect send(name, "GOT {line.split(' ').get(1) else panic("no number")}") == ["OK"]
-      }
-    }
-
-    expect stored_rows("messages").is_empty()
-  })
-}
-
-// So how much of the reserve they need doesn't depend on what anyone has written.
-test "however a call stands, the commands that work on a full disk write nobody's text to it" (
-  moves: Moves,
-) {
-  with_server(() => {
-    start_call("words")
-    for (is_ann, move) in moves {
-      _ = send(if is_ann { "ann" } else { "bo" }, "VERBATIM my words\n{move.line}")
-    }
-
-    for name in ["ann", "bo"] { _ = send(name, "DEFINE mw my words\nVERBATIM my words") }
-    writes = scenarios.count_writes_containing("my words")
-    expect writes > 0
-
-    confirmations = List.filled_by(2 * moves.size, i => "GOT {i + 1}").join("\n")
-    for lines in ["LISTEN", "RELEASE", confirmations] {
-      for name in ["ann", "bo"] { _ = send(name, lines) }
-    }
-
-    expect stored_rows("messages").is_empty()
-    expect scenarios.count_writes_containing("my words") == writes
-  })
-}
-
-test "a client that repeats RELEASE or GOT on a full disk doesn't use up the room to end a turn" {
-  set_time_limit(120s)
-  with_server(() => {
-    start_call("words")
-    _ = send("ann", "HOLD")
-    _ = send("bo", "TYPE Milk?\nSEND\nTYPE {"x".repeat(4_096)}")
-    fill_disk()
-    repeat_without_writing("bo", each("RELEASE", "GOT 0"))
-    expect send("ann", "RELEASE") == ["OK", "TURN open", "PARTNER typing", "TEXT Milk?", "END 2"]
-  })
-}
-
-// Gives many commands without waiting, and returns how many of them get OK.
-fn count_accepted(connection: Str, lines: Str) -> Int {
-  reply = scenarios.write_bytes_until(connection, lines, 1m, sofar => {
-    sofar.is_closed() or sofar.bytes().utf8_lossy().count("OK") == lines.count("\n")
-  })
-
-  reply.bytes().utf8_lossy().count("OK")
-}
-
-// Ann and Bo each confirm messages 2 to `last`, one at a time.
-fn confirm_each(last: Int) {
-  lines = List.filled_by(last - 1, i => "GOT {i + 2}\n").join("")
-  for name in ["ann", "bo"] {
-    _ = receive(name)
-    expect count_accepted(name, lines) == last - 1
-  }
-}
-
-test "on a full disk, both can confirm a full call one by one, whatever their drafts, and turns still end" {
-  set_time_limit(120s)
-  with_server(() => {
-    start_call("words")
-    _ = send("ann", "CALL cy\nHOLD\nCALL bo\nHOLD")
-    _ = join("cy", "ann")
-    _ = send("bo", "CALL cy\nHOLD\nCALL ann")
-    _ = send("cy", "TYPE Help\nSEND\nCALL bo\nTYPE Help\nSEND")
-    close("cy")
-    expect count_accepted("bo", "TYPE hi\nSEND\n".repeat(1_000)) == 2_000
-    (ann_draft, bo_draft) = ("a".repeat(4_096), "b".repeat(4_096))
-    _ = send("ann", "TYPE {ann_draft}")
-    _ = send("bo", "TYPE {bo_draft}")
-    fill_disk()
-
-    expect send("ann", "RELEASE").last() == "END 1001"
-    confirm_each(last: 1_001)
-    _ = send("ann", "CALL cy")
-
-    // Bo's draft rings, now that their call isn't her open one.
-    expect send("ann", "RELEASE") == ["OK", "TURN open", "TEXT Help", "END 2", "RING bo"]
-
-    crash()
-    expect join("ann", "bo").has("DRAFT {ann_draft}")
-    expect join("bo", "ann").has("DRAFT {bo_draft}")
-    _ = send("bo", "CALL cy")
-    expect send("bo", "LISTEN") == ["OK", "TEXT Help", "END 2"]
-  })
-}
-
-test "the reserve covers a full call between names of 64 bytes, as README.md says" {
-  set_time_limit(120s)
-  (ann, bo) = ("a".repeat(64), "b".repeat(64))
-  with_server(() => {
-    start(["TOKENS={ann}:{token("ann")},{bo}:{token("bo")},cy:{token("cy")}"])
-    _ = join("ann", bo)
-    _ = join("bo", ann)
-    _ = send("ann", "HOLD")
-    expect count_accepted("bo", "TYPE hi\nSEND\n".repeat(1_000)) == 2_000
-    fill_disk()
-    expect send("ann", "LISTEN").last() == "END 1001"
-    confirm_each(last: 1_001)
-    expect send("ann", "RELEASE") == ["OK", "TURN open"]
-  })
-}
-
 // The relay saved these when a call's row had its drafts. Ann had the turn, Bo had replied "hi" 60
 // times, and each had a draft of 4,096 bytes. Ann had also defined "ms" and given Cy "I have ms"
 // verbatim, and he had typed "Are you".
@@ -1815,26 +1529,6 @@ test "a draft that an earlier relay saved rings until it's erased, and stays set
     expect sign_in("tablet", "ann") == ["WELCOME words 0 ann", "RING bo"]
     expect sign_in("phone", "cy") == ["WELCOME words 0 cy", "RING ann"]
     expect spoken(send("tablet", "CALL cy\nSEND")) == ["SAID 1 I have ms"]
-  })
-}
-
-test "on a full disk, a change that needs room ends the connection" {
-  with_server(() => {
-    _ = join("ann", "bo")
-    _ = send("ann", "TYPE no")
-    fill_disk()
-    line = each(
-      "HOLD",
-      "SEND",
-      "TYPE x",
-      "VERBATIM x",
-      "BACK 0",
-      "MODE keys",
-      "PACE 9",
-      "AUTOHOLD on",
-      "DEFINE u you",
-    )
-    expect send("ann", line) == ["BYE down"]
   })
 }
 
