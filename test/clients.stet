@@ -27,6 +27,10 @@ pub fn start_relay(port: net.Port, setup: Str = "true") -> exec.Child {
   relay
 }
 
+pub fn stop_relay(relay: exec.Child) {
+  if exec.stop(relay, :term, 10s) is not :exited(0) { panic("the relay didn't stop cleanly") }
+}
+
 // A client, which keeps the other person's messages as README.md says to.
 pub unique type Client {
   socket: net.Conn,
@@ -86,6 +90,22 @@ pub fn Client.expect_lines(edit self, expected: [Text]) {
 pub fn Client.expect_messages(edit self, expected: [Text]) {
   while @received.size < expected.size { _ = @read() }
   if @received != expected { panic("the text that arrived isn't what was sent") }
+}
+
+// Sends these replies to a partner who has the turn.
+pub fn send_held(port: net.Port, replier: Int, replies: [Text]) {
+  var client = Client(port, replier, "words")
+  for reply in replies {
+    client.request("TYPE {reply}")
+    client.request("SEND", "OK held")
+  }
+}
+
+pub fn expect_held(port: net.Port, replier: Int, replies: [Text]) {
+  var client = sign_in(port, replier)
+  client.request("CALL caller{replier ^ 1}")
+  client.expect_lines(List.filled_by(replies.size, i => "HELD {i + 2} {replies[i]}"))
+  client.expect_lines(["DRAFT ", "TURN wait"])
 }
 
 // Messages of the greatest size, in shapes that are hard to split into units.

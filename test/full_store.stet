@@ -1,9 +1,10 @@
 // Tries the built relay with its store's memory full, which a simulation can't show.
-import exec
 import net
 import settings
 import tasks
-import ./clients { Client, largest_message, sign_in, start_relay }
+import ./clients {
+  Client, expect_held, largest_message, send_held, sign_in, start_relay, stop_relay,
+}
 
 // Each of these callers sends the longest messages until the store refuses one.
 fn fill_store(port: net.Port, callers: [Int]) {
@@ -26,29 +27,13 @@ fn fill_store(port: net.Port, callers: [Int]) {
   })
 }
 
-// The second of two callers sends these replies while the first has the turn.
-fn hold_replies(port: net.Port, holder: Int, replies: [Text]) {
-  Client(port, holder, "words").request("HOLD")
-  var replier = Client(port, holder + 1, "words")
-  for reply in replies {
-    replier.request("TYPE {reply}")
-    replier.request("SEND", "OK held")
-  }
-}
-
-fn expect_held(port: net.Port, replier: Int, replies: [Text]) {
-  var client = sign_in(port, replier)
-  client.request("CALL caller{replier ^ 1}")
-  client.expect_lines(List.filled_by(replies.size, i => "HELD {i + 2} {replies[i]}"))
-  client.expect_lines(["DRAFT ", "TURN wait"])
-}
-
 fn calls_open_when_the_store_is_full(port: net.Port) {
   setup = "export DATA=full STET_MEMORY=256M"
   replies = List.filled_by(1_000, largest_message)
   var relay = start_relay(port, setup)
-  hold_replies(port, 0, replies[..500])
-  hold_replies(port, 2, replies)
+  for holder in [0, 2] { Client(port, holder, "words").request("HOLD") }
+  send_held(port, 1, replies[..500])
+  send_held(port, 3, replies)
 
   for has_restarted in [false, true] {
     if has_restarted { relay = start_relay(port, setup) }
@@ -58,7 +43,7 @@ fn calls_open_when_the_store_is_full(port: net.Port) {
     fill_store(port, [if has_restarted { 98 } else { 99 }])
     expect_held(port, 1, replies[..500])
     expect_held(port, 3, replies)
-    if exec.stop(relay, :term, 10s) is not :exited(0) { panic("the relay didn't stop cleanly") }
+    stop_relay(relay)
   }
 }
 
@@ -68,7 +53,8 @@ fn every_longest_answer_comes_when_the_store_is_full(port: net.Port) {
   replies = List.filled_by(1_000, largest_message)
   draft = largest_message(0)
   definitions = List.filled_by(1_000, i => "{i.zero_pad(64)} {"x".repeat(1_024)}")
-  hold_replies(port, 0, replies)
+  Client(port, 0, "words").request("HOLD")
+  send_held(port, 1, replies)
   Client(port, 0, "keys").request("TYPE {draft}")
   var replier = sign_in(port, 1)
   for definition in definitions { replier.request("DEFINE {definition}") }
@@ -97,7 +83,7 @@ fn every_longest_answer_comes_when_the_store_is_full(port: net.Port) {
 
   // That has made room.
   holder.request("SEND")
-  if exec.stop(relay, :term, 10s) is not :exited(0) { panic("the relay didn't stop cleanly") }
+  stop_relay(relay)
 }
 
 fn main() {

@@ -9,7 +9,9 @@ import net
 import settings
 import tasks
 import server/listener
-import ./clients { Client, caller_count, largest_message, start_relay, token }
+import ./clients {
+  Client, caller_count, expect_held, largest_message, send_held, start_relay, stop_relay, token,
+}
 
 const modes: List<Text> = ["keys", "words", "sentences"]
 
@@ -24,6 +26,35 @@ fn everyone_types_at_once(port: net.Port) {
     client.request("SEND")
     client.expect_messages(["Hello. This is {caller ^ 1}. Call my doctor"])
   })
+}
+
+fn a_caller_has_the_most_abbreviations(port: net.Port) {
+  var client = Client(port, 0, "keys")
+  for i in 0..1_000 {
+    client.request("DEFINE {i.zero_pad(64)} {"x".repeat(1_024)}")
+  }
+
+  client.request("LIST")
+  client.request("TYPE {"{0.zero_pad(64)} ".repeat(125)}", "ERR too_long")
+}
+
+fn kill_while_holding(replies: [Text], relay: exec.Child, port: net.Port) {
+  var holder = Client(port, 0, "keys")
+  holder.request("HOLD")
+  send_held(port, 1, replies)
+
+  holder.request("PEEK")  // This reads all that has reached the holder.
+  if holder.incoming != "" or not holder.received.is_empty() { panic("a held reply got through") }
+  _ = exec.stop(relay, :kill, 10s)
+}
+
+fn both_sides_still_get(replies: [Text], port: net.Port) {
+  expect_held(port, 1, replies)
+  for mode in modes {
+    var reader = Client(port, 0, mode)
+    reader.request("RELEASE")
+    reader.expect_messages(replies)
+  }
 }
 
 // The first key takes the turn, and the holder then listens to a call that's full of held replies.
@@ -104,48 +135,23 @@ fn a_full_relay_keeps_those_it_has(port: net.Port) {
 
   if sockets.size == caller_count - 1 { panic("nobody was turned away") }
   typist.request("nt")
-  if exec.stop(relay, :term, 10s) is not :exited(0) { panic("the relay didn't stop cleanly") }
+  stop_relay(relay)
 }
 
 fn main() {
   port = settings.port("PORT") else panic("PORT isn't set")
+  replies = List.filled_by(1_000, largest_message)
   relay = start_relay(port)
   everyone_types_at_once(port)
-
-  var holder = Client(port, 0, "keys"), replier = Client(port, 1, "words")
-  for i in 0..1_000 {
-    holder.request("DEFINE {i.zero_pad(64)} {"x".repeat(1_024)}")
-  }
-
-  holder.request("LIST")
-  holder.request("TYPE {"{0.zero_pad(64)} ".repeat(125)}", "ERR too_long")
-
-  // Fill the call with held replies, and kill the relay.
-  replies = List.filled_by(1_000, largest_message)
-  holder.request("HOLD")
-  for reply in replies {
-    replier.request("TYPE {reply}")
-    replier.request("SEND", "OK held")
-  }
-
-  if holder.incoming != "" or not holder.received.is_empty() { panic("a held reply got through") }
-  _ = exec.stop(relay, :kill, 10s)
+  a_caller_has_the_most_abbreviations(port)
+  kill_while_holding(replies, relay, port)
   saved_files_are_private()
+
   restarted = start_relay(port)
-
-  replier = Client(port, 1, "words")
-  for i, reply in replies {
-    if replier.read() != "HELD {i + 2} {reply}" { panic("a held reply wasn't shown to its writer") }
-  }
-
-  for mode in modes {
-    var reader = Client(port, 0, mode)
-    reader.request("RELEASE")
-    reader.expect_messages(replies)
-  }
-
+  both_sides_still_get(replies, port)
   a_holder_listens_to(replies, port)
   a_reader_keeps_peeking(port)
-  if exec.stop(restarted, :term, 10s) is not :exited(0) { panic("the relay didn't stop cleanly") }
+  stop_relay(restarted)
+
   a_full_relay_keeps_those_it_has(port)
 }
