@@ -1,5 +1,6 @@
 import ./preferences
-import ./samples
+import ./samples { characters }
+import ./units { units_in }
 
 fn plain_edit(text: MessageText, change: Edit) -> MessageText {
   edited(Draft { text }, change, _ => none).text
@@ -46,8 +47,6 @@ const parts: List<Text> = [
 
 type Picks = List<u8> where it.size <= 40
 
-fn characters(text: Str) -> List<Text> { unicode.graphemes(text).map(each => "{each}") }
-
 // The claims trust the library to find a character's start from behind. This goes from the front.
 test "erasing leaves whole characters, however they're joined" (picks: Picks, count: u8) {
   draft: MessageText = picks.map(pick => parts[Int(pick) % parts.size]).join("")
@@ -81,13 +80,7 @@ fn as_seen(text: Str) -> Text {
 }
 
 fn units_as_seen(text: Str, mode: preferences.Mode) -> List<Text> {
-  var found = List<Text>(), from: Size = 0
-  while units.next_end(text, from, mode) is some(end) {
-    found.push(as_seen(text[from..end]))
-    from = end
-  }
-
-  found
+  units_in(text, mode).map(unit => as_seen(unit))
 }
 
 type ProsePicks = List<(u8, u16?)> where it.size <= 40

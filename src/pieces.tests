@@ -1,3 +1,5 @@
+import ./samples { characters }
+
 fn piece(removed: Str, added: Str) -> Piece? { Piece { removed, added } }
 
 test "text comes a unit at a time, and an unfinished one only once it's sent" {
@@ -44,8 +46,6 @@ table spelling(part: Part) -> Str {
 }
 
 fn spelled(parts: [Part]) -> Text { parts.map(part => spelling(part)).join("") }
-
-fn characters(text: Str) -> List<Text> { unicode.graphemes(text).map(each => "{each}") }
 
 test "from any start, pieces of whole characters lead to the text, with one correction at most" (
   common: List<Part>,

@@ -24,3 +24,6 @@ pub fn opening_marks() -> List<Char> {
 pub fn closing_marks() -> List<Char> {
   (having("Quotation_Mark") + having("Close_Punctuation")).filter(c => c != '}')
 }
+
+// Splits text into the characters that a person sees.
+pub fn characters(text: Str) -> List<Text> { unicode.graphemes(text).map(each => "{each}") }

@@ -1,15 +1,18 @@
 import ./samples
 
-// Returns the finished units of `text`, each followed by a bar.
-fn marked(text: Str, mode: Mode) -> Text {
-  var output = "", from: Size = 0
+// Returns the finished units of `text`.
+pub fn units_in(text: Str, mode: Mode) -> List<Text> {
+  var found = List<Text>(), from: Size = 0
   while next_end(text, from, mode) is some(end) {
-    output.add("{text[from..end]}|")
+    found.push(text[from..end])
     from = end
   }
 
-  output
+  found
 }
+
+// Returns those units, each followed by a bar.
+fn marked(text: Str, mode: Mode) -> Text { units_in(text, mode).map(unit => "{unit}|").join("") }
 
 test marked {
   "", :keys                                 => ""
