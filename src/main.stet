@@ -9,7 +9,7 @@ import tasks
 import server/config
 import server/listener
 import server/saved_state
-import ./presence { Lines, Presence }
+import ./presence { Roster, Presence }
 import ./privacy
 import ./state { database }
 import ./talk
@@ -36,7 +36,7 @@ pub fn main() {
   system.private_file_modes()  // so that this machine's other users can't read what it saves
   options = cli.read<Options>("relay")
   tokens = config.tokens_from_env("TOKENS")
-  with saved_state.Store = database.open(), Presence = Lines() {
+  with saved_state.Store = database.open(), Presence = Roster() {
     database.upkeep().run(() => run_listener(options.listen, tokens))
   }
 }

@@ -24,13 +24,13 @@ pub fn Session.welcome(self, state: State) -> Text {
 
 // One line of a reply. All of a list's text can come to megabytes, which a connection can't have
 // when the store is full. So its lines only name what's saved, and each is fetched as it's sent.
-pub type Line = plain(Text) | held(number: Size) | defined(short: Text)
+pub type ReplyLine = plain(Text) | held(number: Size) | defined(short: Text)
 
 // What a request calls for.
 pub type Action =
-  | reply(List<Line>)
+  | reply(List<ReplyLine>)
   | save(Command)  // The change gives the reply.
-  | opened_call(partner: Text, reply: List<Line>)
+  | opened_call(partner: Text, reply: List<ReplyLine>)
 
 pub fn Session.accept(
   edit self,
@@ -75,7 +75,7 @@ pub fn Session.accept(
     :define(short, expansion) => :save(:define(@name, short, expansion))
     :forget(short) => :save(:forget(@name, short))
     :list_abbreviations => {
-      :reply(state.short_forms_of(@name).map(short => Line.defined(short)) + [:plain("OK")])
+      :reply(state.short_forms_of(@name).map(short => ReplyLine.defined(short)) + [:plain("OK")])
     }
     :call(partner) => {
       // What someone wrote can still be read after their token is withdrawn.
@@ -100,13 +100,13 @@ pub fn Session.accept(
 }
 
 // HELD goes with the reply and not through the feed, since it comes just once and isn't delivery.
-fn reply_to_call(state: State, seat: Seat) -> List<Line> {
-  [Line.plain("OK")] + state.held_replies(seat).map(number => Line.held(number))
+fn reply_to_call(state: State, seat: Seat) -> List<ReplyLine> {
+  [ReplyLine.plain("OK")] + state.held_replies(seat).map(number => ReplyLine.held(number))
 }
 
 // Returns none if what the line names is gone. Only the caller's own GOT or FORGET can do that, so
 // a newer connection of theirs has taken over.
-pub fn Session.text_of(self, state: State, line: Line) -> Text? {
+pub fn Session.text_of(self, state: State, line: ReplyLine) -> Text? {
   claim if line is :held(number) and @feed is some(open) {
     if state.message(open.seat.key, number) is some(message) and message.author == open.seat.side {
       result == "HELD {number} {message.text}\n"

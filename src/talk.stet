@@ -9,7 +9,7 @@ import ./commands
 import ./presence { Permit, Presence, Ticket }
 import ./protocol
 import ./refusal { Refusal }
-import ./session { Line, Session }
+import ./session { ReplyLine, Session }
 import ./state { database }
 
 const min_token_size = 16
@@ -185,7 +185,7 @@ fn respond(
   take permit: Permit,
   input: protocol.Input,
   tokens: config.Tokens,
-) -> List<Line> {
+) -> List<ReplyLine> {
   claim before commands.run(_, command) { command.is_from(old session.name) }
 
   match session.accept(database.state(), input.parse(), name => tokens.has(name)) {

@@ -6,8 +6,10 @@ import unicode
 import ./marks
 import ./preferences { Mode }
 
-// These end in a full stop, but seldom end a sentence.
-const short_forms: List<Text> = ["mr.", "mrs.", "ms.", "dr.", "prof.", "st.", "vs.", "e.g.", "i.e."]
+// Titles and the like, which end in a full stop but seldom end a sentence.
+const mid_sentence_words: List<Text> = [
+  "mr.", "mrs.", "ms.", "dr.", "prof.", "st.", "vs.", "e.g.", "i.e.",
+]
 
 // Whether `c` finishes the word that `before` ends in. Chinese and Japanese put no space after
 // their punctuation.
@@ -120,7 +122,7 @@ fn finishes_sentence(text: Str) -> Bool {
   })
 
   (_, mark) = split_last(word) else return false
-  marks.is_stop(mark) and not short_forms.has(word.lower_ascii())
+  marks.is_stop(mark) and not mid_sentence_words.has(word.lower_ascii())
 }
 
 // Finds the last code point that isn't a modifier, and returns the text before it, and that one.

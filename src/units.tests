@@ -61,7 +61,7 @@ test "any language's full stop ends a sentence, and no comma or colon does" {
   expect ending == samples.having("Sentence_Terminal")
 }
 
-test "no title or other short form that NOTES.md lists ends a sentence, in any case" {
+test "no title or other word that NOTES.md lists ends a sentence, in any case" {
   listed: List<Text> = ["Mr.", "Mrs.", "Ms.", "Dr.", "Prof.", "St.", "vs.", "e.g.", "i.e."]
   for short in listed {
     for form in [short, short.lower_ascii(), short.upper_ascii()] {
@@ -70,10 +70,10 @@ test "no title or other short form that NOTES.md lists ends a sentence, in any c
     }
   }
 
-  expect short_forms.size == listed.size
+  expect mid_sentence_words.size == listed.size
 }
 
-test "quotes and brackets neither hide the end of a sentence nor make one of a short form" {
+test "quotes and brackets neither hide the end of a sentence nor make one of a title" {
   expect samples.closing_marks().filter(mark => marked("No!{mark} ", :sentences) == "") == []
   expect samples.opening_marks().filter(mark => marked("{mark}Dr. ", :sentences) != "") == []
 }
