@@ -1,5 +1,6 @@
 // Says what part a character plays in text, for both units and abbreviations. The answers come from
-// Unicode's tables, since a list written by hand leaves out somebody's language.
+// Unicode's tables wherever there is one, since a list written by hand leaves out somebody's
+// language. What the tables don't say is listed here by hand.
 import unicode
 
 // Each is a flat list of ascending ranges, with the first and last code point of each.
@@ -24,6 +25,11 @@ pub fn is_stop(c: Char) -> Bool { is_in(c, stops) or c == '…' }
 
 // Such as a stop, a comma or a closing quote.
 pub fn can_follow_word(c: Char) -> Bool { is_stop(c) or is_in(c, stops_and_pauses) or can_close(c) }
+
+// Chinese and Japanese put no space after these stops and pauses. Unicode has no table of them.
+pub fn is_unspaced_stop(c: Char) -> Bool { c is '。' | '｡' | '．' | '！' | '？' }
+
+pub fn is_unspaced_pause(c: Char) -> Bool { c is '，' | '、' | '､' | '；' | '：' }
 
 // A joiner, a non-joiner or a variation selector only changes how its neighbor is drawn. A space or
 // a mark that has one after it is still that space or mark.

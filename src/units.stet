@@ -11,19 +11,15 @@ const mid_sentence_words: List<Text> = [
   "mr.", "mrs.", "ms.", "dr.", "prof.", "st.", "vs.", "e.g.", "i.e.",
 ]
 
-// Whether `c` finishes the word that `before` ends in. Chinese and Japanese put no space after
-// their punctuation.
+// Whether `c` finishes the word that `before` ends in.
 pub fn ends_word(before: Str, c: Char) -> Bool {
-  marks.is_space(c) or is_unspaced_stop(before, c) or c is '，' | '、' | '､' | '；' | '：'
+  marks.is_space(c) or ends_sentence_at_once(before, c) or marks.is_unspaced_pause(c)
 }
 
 // After a digit, ． may be a decimal point, so like "." it ends nothing until a space follows.
-fn is_unspaced_stop(before: Str, c: Char) -> Bool {
-  if c == '．' {
-    return split_last(before) is not some((_, '0'..='9' | '０'..='９'))
-  }
-
-  c is '。' | '｡' | '！' | '？'
+fn ends_sentence_at_once(before: Str, c: Char) -> Bool {
+  if c == '．' and split_last(before) is some((_, '0'..='9' | '０'..='９')) { return false }
+  marks.is_unspaced_stop(c)
 }
 
 // Returns what follows the last character that ends a word.
@@ -115,7 +111,7 @@ fn finishes_word(text: Str) -> Bool {
 
 fn finishes_sentence(text: Str) -> Bool {
   (before, last) = split_last(text) else return false
-  if not marks.is_space(last) { return is_unspaced_stop(before, last) }
+  if not marks.is_space(last) { return ends_sentence_at_once(before, last) }
 
   word = unicode.trim_where(last_word(before), c => {
     marks.can_open(c) or marks.can_close(c) or marks.is_modifier(c)
