@@ -81,7 +81,8 @@ pub fn Feed.view(self, state: State, is_partner_here: Bool) -> View {
 
   call = state.call(@seat.key)
   turn = call.turn(@seat.side)
-  their_draft = state.partner_draft(@seat).text
+  drafts = state.drafts_in(@seat.key)  // Each read copies both, so this reads them just once.
+  their_draft = drafts.on(@seat.side.other()).text
   next: Next = match state.message_after(@seat.key, @delivered) {
     some((number, message)) if message.author == @seat.side => :own_message(number, message.text)
     some((number, message)) => :their_message(number, message.text)
@@ -89,11 +90,13 @@ pub fn Feed.view(self, state: State, is_partner_here: Bool) -> View {
     none => :their_draft(their_draft)
   }
 
-  is_fix_held = next is :held and pieces.needs_correction(@shown, state.first_held_text(@seat))
+  is_fix_held = next is :held
+    and not @shown.is_empty()
+    and pieces.needs_correction(@shown, state.first_held_text(@seat))
   is_typing = turn is not :yours and not their_draft.is_empty()
   partner: Partner = if not is_partner_here { :away } else if is_typing { :typing } else { :here }
   View {
-    draft: state.draft(@seat).text,
+    draft: drafts.on(@seat.side).text,
     turn,
     partner,
     next,
@@ -110,7 +113,9 @@ pub fn Feed.peek(self, state: State) -> Text {
     result == state.draft(@seat.opposite()).text
   }
 
-  if state.turn(@seat) is :yours { "" } else { state.partner_draft(@seat).text }
+  text = state.partner_draft(@seat).text
+  is_held = not text.is_empty() and state.turn(@seat) is :yours
+  if is_held { "" } else { text }
 }
 
 // Returns the lines that are due, as far as the end of one message. Only the other person's text is

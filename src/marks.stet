@@ -27,9 +27,9 @@ pub fn is_stop(c: Char) -> Bool { is_in(c, stops) or c == '…' }
 pub fn can_follow_word(c: Char) -> Bool { is_stop(c) or is_in(c, stops_and_pauses) or can_close(c) }
 
 // Chinese and Japanese put no space after these stops and pauses. Unicode has no table of them.
-pub fn is_unspaced_stop(c: Char) -> Bool { c is '。' | '｡' | '．' | '！' | '？' }
+pub inline fn is_unspaced_stop(c: Char) -> Bool { c is '。' | '｡' | '．' | '！' | '？' }
 
-pub fn is_unspaced_pause(c: Char) -> Bool { c is '，' | '、' | '､' | '；' | '：' }
+pub inline fn is_unspaced_pause(c: Char) -> Bool { c is '，' | '、' | '､' | '；' | '：' }
 
 // A joiner, a non-joiner or a variation selector only changes how its neighbor is drawn. A space or
 // a mark that has one after it is still that space or mark.

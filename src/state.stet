@@ -140,7 +140,7 @@ pub fn State.forget(edit self, name: Str, short: Short) { @expansions.remove((na
 
 pub fn State.call(self, key: CallKey) -> Call { @call_row(key).without_old_drafts() }
 
-fn State.drafts_in(self, key: CallKey) -> Drafts {
+pub fn State.drafts_in(self, key: CallKey) -> Drafts {
   @drafts.get(key) else @call_row(key).old_drafts()
 }
 

@@ -1,7 +1,8 @@
 // Finds where the units of a mode end: characters, words or sentences.
 //
 // Whether a unit ends somewhere depends only on the text before that place, so a word or a sentence
-// can be delivered as soon as it's typed, with no wait for the next one.
+// can be delivered as soon as it's typed, with no wait for the next one. That's asked at every byte
+// of a draft, which is why some of these functions are inline.
 import unicode
 import ./marks
 import ./preferences { Mode }
@@ -12,13 +13,16 @@ const mid_sentence_words: List<Text> = [
 ]
 
 // Whether `c` finishes the word that `before` ends in.
-pub fn ends_word(before: Str, c: Char) -> Bool {
+pub inline fn ends_word(before: Str, c: Char) -> Bool {
   marks.is_space(c) or ends_sentence_at_once(before, c) or marks.is_unspaced_pause(c)
 }
 
 // After a digit, ． may be a decimal point, so like "." it ends nothing until a space follows.
 fn ends_sentence_at_once(before: Str, c: Char) -> Bool {
-  if c == '．' and split_last(before) is some((_, '0'..='9' | '０'..='９')) { return false }
+  if c == '．' {
+    return split_last(before) is not some((_, '0'..='9' | '０'..='９'))
+  }
+
   marks.is_unspaced_stop(c)
 }
 
@@ -85,7 +89,7 @@ pub fn start_of(text: Str, at: Size, mode: Mode) -> Size {
 // A character is what a person sees as one, such as a letter with its accents, or a flag.
 pub fn is_between_characters(text: Str, at: Size) -> Bool { unicode.grapheme_start(text, at) == at }
 
-fn is_end(text: Str, at: Size, mode: Mode) -> Bool {
+inline fn is_end(text: Str, at: Size, mode: Mode) -> Bool {
   require text.is_boundary(at)
 
   // Without this shortcut, a long run of modifiers would be searched again from each of them.
