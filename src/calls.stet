@@ -142,6 +142,8 @@ pub proof fn one_side_waits_while_the_other_has_the_turn(call: Call, side: Side)
 // Takes the turn, or asks to be next, so that a fast typist can't win it back every time.
 pub fn Call.ask_for_turn(edit self, side: Side) {
   claim @turn(side) == if (old self).turn(side) is :open | :yours { Turn.yours } else { Turn.next }
+  claim @knock_for(side.other()) == (old self).knock_for(side.other())
+  claim if (old self).turn(side) is :wait | :next { @last_number == old @last_number }
   claim respects_other(old self, self, side)
 
   edit hold = @hold else return @give_turn(side)
@@ -152,6 +154,8 @@ pub fn Call.ask_for_turn(edit self, side: Side) {
 pub fn Call.release(edit self, side: Side) {
   claim @turn(side) is :open | :wait
   claim @party(side) == (old self).party(side)
+  claim @knock_for(side.other()) == (old self).knock_for(side.other())
+  claim if (old self).turn(side) is :wait | :next { @last_number == old @last_number }
   claim respects_other(old self, self, side)
 
   // The end of a turn frees every held reply, even if the turn passes straight on.
@@ -227,6 +231,7 @@ pub fn Call.send(edit self, side: Side) -> Size {
   claim @turn(side) is :open | :wait
   claim @party(side).last_sent == result
   claim @party(side).confirmed == (old self).party(side).confirmed
+  claim @knock_for(side.other()) == (old self).knock_for(side.other())
   claim respects_other(old self, self, side)
 
   // No reader can have gone past the new message, and it's held just when its writer has to wait.

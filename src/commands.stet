@@ -160,6 +160,16 @@ pub fn run(edit state: State, command: Command) -> Text {
     }
   }
 
+  // The end of a turn frees every held reply, and the holder's message goes ahead of them.
+  claim if succeeds
+      and command is :send(seat) | :release(seat)
+      and (old state).turn(seat) is :yours {
+    spec was = (old state).call(seat.key)
+    spec now = state.call(seat.key)
+    now.last_deliverable() == was.last_number
+      and (command is :release(_) or now.party(seat.side).last_sent == was.last_deliverable() + 1)
+  }
+
   // LISTEN is for the holder. It frees every reply that's been sent, and costs neither side their
   // place. Any later reply is held, since the turn goes on.
   claim if command is :listen(seat) {

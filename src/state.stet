@@ -181,12 +181,14 @@ fn State.change_call(edit self, key: CallKey, change: fn(edit Call)) {
 }
 
 fn State.save_call(edit self, key: CallKey, call: Call, drafts: Drafts) {
+  proved require call == call.without_old_drafts()
+
   // Both read back whole, and no other call changes.
-  claim @call(key) == call.without_old_drafts() and @drafts_in(key) == drafts
+  claim @call(key) == call and @drafts_in(key) == drafts
   claim @changes_only_call(old self, key)
 
   if drafts != (@drafts.get(key) else Drafts {}) { @drafts.put(key, drafts) }
-  @calls.put(key, call.without_old_drafts())
+  @calls.put(key, call)
 }
 
 pub fn State.set_draft(edit self, seat: Seat, draft: Draft) {
