@@ -176,7 +176,7 @@ test "there's no warning for a correction that only the pace delays, or for text
   })
 }
 
-test "the whole exchange goes as README.md shows it" {
+test "a holder who is warned and knocked at listens, and then finishes their message" {
   with_server(() => {
     start_call("words")
     _ = send("ann", "AUTOHOLD on")
