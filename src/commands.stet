@@ -160,6 +160,13 @@ pub fn run(edit state: State, command: Command) -> Text {
     }
   }
 
+  // A refused SEND saves nothing.
+  claim if fails and command is :send(seat) {
+    every number: Int {
+      state.message(seat.key, number) == (old state).message(seat.key, number)
+    }
+  }
+
   // The end of a turn frees every held reply, and the holder's message goes ahead of them.
   claim if succeeds
       and command is :send(seat) | :release(seat)

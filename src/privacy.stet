@@ -19,7 +19,23 @@ pub fn other_calls_do_not_show(
   before = reader.view(state, is_partner_here)
   _ = commands.run(edit state, command) catch _ {}
   after = reader.view(state, is_partner_here)
-  proof_only(if command.seat()?.key != reader.seat.key { before == after })
+
+  // A view is made from the call, its two drafts and its messages, and none of those has changed.
+  spec seat = reader.seat
+  spec is_elsewhere = command.seat()?.key != seat.key
+  prove if is_elsewhere { state.call(seat.key) == (old state).call(seat.key) }
+  prove if is_elsewhere { state.draft(seat) == (old state).draft(seat) }
+  prove if is_elsewhere {
+    state.draft(seat.opposite()) == (old state).draft(seat.opposite())
+  }
+
+  prove every number: Int {
+    if is_elsewhere {
+      state.message(seat.key, number) == (old state).message(seat.key, number)
+    }
+  }
+
+  proof_only(if is_elsewhere { before == after })
 }
 
 // A peek is no way around that, or around the turn: only what's done in the reader's own call can
@@ -63,6 +79,13 @@ pub fn holder_is_not_interrupted(
   spec is_other = command.seat() != reader.seat
   spec was = (old state).call(key)
   prove if is_other { state.call(key).last_deliverable() == was.last_deliverable() }
+  prove if is_other { state.call(key).confirmed_by_both() <= reader.delivered }
+  prove if is_other and command is :send(seat) and seat.key == key {
+    state.call(key).party(seat.side).last_sent > was.last_deliverable() or every number: Int {
+      state.message(key, number) == (old state).message(key, number)
+    }
+  }
+
   prove every number: Int {
     if is_other and reader.delivered < number <= was.last_deliverable() {
       state.message(key, number) == (old state).message(key, number)
