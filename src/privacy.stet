@@ -20,9 +20,10 @@ pub fn other_calls_do_not_show(
   _ = commands.run(edit state, command) catch _ {}
   after = reader.view(state, is_partner_here)
 
-  // A view is made from the call, its two drafts and its messages, and none of those has changed.
   spec seat = reader.seat
   spec is_elsewhere = command.seat()?.key != seat.key
+
+  // A view is made from the call, its two drafts and its messages, and none of those has changed.
   prove if is_elsewhere { state.call(seat.key) == (old state).call(seat.key) }
   prove if is_elsewhere { state.draft(seat) == (old state).draft(seat) }
   prove if is_elsewhere {
